@@ -1,0 +1,31 @@
+# Notes
+
+## Open questions for the owner
+1. **Should a smaller group be waited for?** When a section's retry runs out, the command takes the
+   smallest group that respects the ordering at that moment. It doesn't leave the silent section
+   powered in the hope that a smaller group will qualify later.
+2. **Is it an alarm when no group qualifies yet?** If one will qualify as soon as other sections
+   answer, the command waits for them. It raises the alarm as soon as it's clear that none will.
+3. **Should a failed isolation be tried again, or a larger group be tried?** The spec's one retry is
+   read as being for stop orders. A switch gets one order, and then the alarm is raised.
+4. **Should a late reply count when there's no group to isolate?** It doesn't. Once the retry has
+   run out, a reply is only logged, so what that section feeds is not told to stop.
+
+## Rules that must always hold
+1. No section is told to stop until everything that feeds it is confirmed stopped or isolated.
+2. A section that misses its acknowledgment is told exactly once more.
+3. Power is cut only for a section that missed both, and only to the smallest listed group that
+   holds it and that nothing unconfirmed feeds from outside.
+4. A late reply changes nothing.
+5. The machine is reported safe only if every section is confirmed stopped or isolated, and never
+   after an alarm.
+6. A section never waits for one that it doesn't depend on, and every run ends, safe or in an alarm.
+7. An interrupted run gives no more orders, and reports each section's last known state.
+
+## Other rules
+- After an alarm, every section that can still be stopped in order is stopped.
+- Each silent section chooses its own group. Two that choose the same group share one order, and
+  its outcome.
+- A group's size is the number of sections that it lists, whether or not they've stopped.
+- Until a group's isolation is confirmed, its other sections still get their stop orders in turn.
+  Afterward they get none, and are all reported as isolated.

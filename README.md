@@ -1,0 +1,3 @@
+# webstop
+
+Stops a paper machine's sections after a sheet break, upstream first.

@@ -1,0 +1,66 @@
+fn Sequencer.orders(edit self) -> List<Order> {
+  var orders = List<Order>()
+  for section in 0..@sections.size {
+    if @next_order(section) is some(order) { orders.push(order) }
+  }
+
+  orders
+}
+
+fn Sequencer.answer(edit self, section: Size) { expect @confirm(:stop(section, :first)) }
+
+// Lets a section that has had its first order miss that and the retry.
+fn Sequencer.miss_both(edit self, section: Size) {
+  expect @time_out(:stop(section, :first))
+  expect @next_order(section) == :stop(section, :retry)
+  expect @time_out(:stop(section, :retry))
+}
+
+// Returns a sequencer that has given its first orders.
+fn started(feeders: List<List<Size>>, groups: List<List<Size>> = []) -> Sequencer {
+  var sequencer = Sequencer.new(Layout { feeders, groups })
+  _ = sequencer.orders()
+  sequencer
+}
+
+test "independent sections are told together, and a merge waits for both" {
+  var sequencer = Sequencer.new(Layout { feeders: [[], [], [0, 1]], groups: [] })
+  expect sequencer.orders() == [:stop(0, :first), :stop(1, :first)]
+  sequencer.answer(1)
+  expect sequencer.orders() == []
+  sequencer.answer(0)
+  expect sequencer.orders() == [:stop(2, :first)]
+  expect sequencer.is_waiting() and not sequencer.is_safe()
+  sequencer.answer(2)
+  expect sequencer.is_safe() and not sequencer.is_waiting()
+}
+
+test "a slow section doesn't hold up another branch" {
+  var sequencer = started([[], [], [0], [1]])
+  sequencer.answer(1)
+  expect sequencer.orders() == [:stop(3, :first)]
+}
+
+test "during the retry, a reply to either order counts" {
+  var sequencer = started([[]])
+  expect sequencer.time_out(:stop(0, :first))
+  expect sequencer.orders() == [:stop(0, :retry)]
+  expect not sequencer.time_out(:stop(0, :first))
+  expect sequencer.confirm(:stop(0, each(Attempt.all)))
+  expect not sequencer.time_out(:stop(0, :retry))
+  expect sequencer.is_safe()
+}
+
+test "there is no third order, and a reply after the retry is too late" {
+  var sequencer = started([[], [0]])
+  sequencer.miss_both(0)
+  expect not sequencer.confirm(:stop(0, each(Attempt.all)))
+  expect sequencer.orders() == []
+  expect not sequencer.is_safe() and not sequencer.is_waiting()
+}
+
+test "a reply from a section that wasn't told doesn't count" {
+  var sequencer = started([[], [0]])
+  expect not sequencer.confirm(:stop(1, :first))
+  expect sequencer.sections[1] is :running
+}

@@ -7,17 +7,30 @@ pub type Status =
   | running           // It hasn't been told to stop.
   | ordered(Attempt)  // It has been told, and its time hasn't run out.
   | retry_due
-  | silent  // It missed the retry too.
+  | silent                  // It missed the retry too, and has no group yet.
+  | isolating(group: Size)  // It's silent, and this group was chosen for it.
   | stopped
+  | isolated(group: Size)
 
-pub fn Status.is_confirmed(self) -> Bool { self is :stopped }
+pub fn Status.is_confirmed(self) -> Bool { self is :stopped | :isolated(_) }
 
-pub type Order = stop(section: Size, attempt: Attempt)
+// What's known of a group's isolation switch.
+pub type Switch = unused | ordered | confirmed | unconfirmed
 
-pub type Sequencer { pub readonly layout: Layout, pub readonly sections: List<Status> }
+pub type Order = stop(section: Size, attempt: Attempt) | isolate(group: Size)
+
+pub type Sequencer {
+  pub readonly layout: Layout,
+  pub readonly sections: List<Status>,
+  pub readonly switches: List<Switch>,
+}
 
 pub fn Sequencer.new(take layout: Layout) -> Sequencer {
-  Sequencer { sections: List.filled(layout.section_count(), Status.running), layout }
+  Sequencer {
+    sections: List.filled(layout.section_count(), Status.running),
+    switches: List.filled(layout.groups.size, Switch.unused),
+    layout,
+  }
 }
 
 // Returns the order that this section calls for now, if any, and counts it as given.
@@ -27,6 +40,7 @@ pub fn Sequencer.next_order(edit self, section: Size) -> Order? {
   match @sections[section] {
     :running if @is_unfed(section) => @order_stop(section, :first)
     :retry_due => @order_stop(section, :retry)
+    :silent => @order_isolation(section, try @smallest_group(section))
     else => none
   }
 }
@@ -40,23 +54,74 @@ fn Sequencer.order_stop(edit self, section: Size, attempt: Attempt) -> Order {
   :stop(section, attempt)
 }
 
+// Of groups that are equally small, this takes the first that the mill listed.
+fn Sequencer.smallest_group(self, section: Size) -> Size? {
+  var smallest: Size? = none
+  for group, members in @layout.groups {
+    if smallest is some(best) and @layout.groups[best].size <= members.size { continue }
+    if members.has(section) and @keeps_order(members) { smallest = group }
+  }
+
+  smallest
+}
+
+// A group loses power all at once, so its sections needn't wait for one another.
+fn Sequencer.keeps_order(self, members: [Size]) -> Bool {
+  members.all(member => {
+    @layout.feeders[member].all(feeder => @sections[feeder].is_confirmed() or members.has(feeder))
+  })
+}
+
+// Returns none if the switch already has its order, on behalf of another section.
+fn Sequencer.order_isolation(edit self, section: Size, group: Size) -> Order? {
+  @sections[section] = :isolating(group)
+  if @switches[group] is not :unused { return none }
+  @switches[group] = :ordered
+  :isolate(group)
+}
+
 // Takes a reply, and returns false if it came too late to count. A reply to the first order still
 // counts during the retry, since the section has stopped either way.
 pub fn Sequencer.confirm(edit self, order: Order) -> Bool {
-  :stop(section, _) = order
-  if @sections[section] is not :ordered(_) | :retry_due { return false }
-  @sections[section] = :stopped
+  match order {
+    :stop(section, _) => {
+      if @sections[section] is not :ordered(_) | :retry_due { return false }
+      @sections[section] = :stopped
+    }
+    :isolate(group) => {
+      if @switches[group] is not :ordered { return false }
+      @switches[group] = :confirmed
+      for member in @layout.groups[group] { @sections[member] = :isolated(group) }
+    }
+  }
+
   true
 }
 
 // Notes that an order's time is up, and returns false if it was no longer being waited for.
 pub fn Sequencer.time_out(edit self, order: Order) -> Bool {
-  :stop(section, attempt) = order
-  if @sections[section] != :ordered(attempt) { return false }
-  @sections[section] = if attempt is :first { :retry_due } else { :silent }
+  match order {
+    :stop(section, attempt) => {
+      if @sections[section] != :ordered(attempt) { return false }
+      @sections[section] = if attempt is :first { :retry_due } else { :silent }
+    }
+    :isolate(group) => {
+      if @switches[group] is not :ordered { return false }
+      @switches[group] = :unconfirmed
+    }
+  }
+
   true
 }
 
-pub fn Sequencer.is_waiting(self) -> Bool { @sections.any(status => status is :ordered(_)) }
+pub fn Sequencer.is_waiting(self) -> Bool {
+  @sections.any(status => status is :ordered(_)) or @switches.has(:ordered)
+}
 
-pub fn Sequencer.is_safe(self) -> Bool { @sections.all(status => status.is_confirmed()) }
+pub fn Sequencer.has_alarm(self) -> Bool { @switches.has(:unconfirmed) }
+
+// A switch that has yet to answer could still raise an alarm, so it's waited for even if another
+// group has covered its sections.
+pub fn Sequencer.is_safe(self) -> Bool {
+  @sections.all(status => status.is_confirmed()) and not @has_alarm() and not @is_waiting()
+}

@@ -64,3 +64,69 @@ test "a reply from a section that wasn't told doesn't count" {
   expect not sequencer.confirm(:stop(1, :first))
   expect sequencer.sections[1] is :running
 }
+
+test "the smallest group is isolated, the first listed wins a tie, and the rest then go on" {
+  var sequencer = started([[], [0], [0], [1]], [[0, 1, 2], [3], [0, 2], [0, 1]])
+  sequencer.miss_both(0)
+  expect sequencer.orders() == [:isolate(2)]
+  expect sequencer.orders() == []
+  expect sequencer.confirm(:isolate(2))
+  expect sequencer.orders() == [:stop(1, :first)]
+  expect sequencer.sections == [:isolated(2), :ordered(:first), :isolated(2), :running]
+}
+
+test "a smaller group is passed over if something running feeds it from outside" {
+  var sequencer = started([[], [0], [1]], [[0, 2], [0, 1, 2]])
+  sequencer.miss_both(0)
+  expect sequencer.orders() == [:isolate(1)]
+  expect sequencer.confirm(:isolate(1))
+  expect sequencer.is_safe()
+}
+
+test "a late reply doesn't undo the choice of a group" {
+  var sequencer = started([[], [0]], [[0]])
+  sequencer.miss_both(0)
+  expect sequencer.orders() == [:isolate(0)]
+  expect not sequencer.confirm(:stop(0, each(Attempt.all)))
+  expect sequencer.orders() == []
+  expect sequencer.sections == [:isolating(0), :running]
+}
+
+test "two silent sections share one order to their group" {
+  var sequencer = started([[], []], [[0, 1]])
+  sequencer.miss_both(0)
+  sequencer.miss_both(1)
+  expect sequencer.orders() == [:isolate(0)]
+  expect sequencer.confirm(:isolate(0))
+  expect sequencer.is_safe()
+}
+
+test "a section that's isolated while it has an order gets no retry" {
+  var sequencer = started([[], []], [[0, 1]])
+  sequencer.miss_both(0)
+  expect sequencer.orders() == [:isolate(0)]
+  expect sequencer.confirm(:isolate(0))
+  expect not sequencer.time_out(:stop(1, :first))
+  expect sequencer.orders() == []
+}
+
+test "an unconfirmed isolation is an alarm, which a late confirmation doesn't lift" {
+  var sequencer = started([[], [0]], [[0], [0, 1]])
+  sequencer.miss_both(0)
+  expect sequencer.orders() == [:isolate(0)]
+  expect sequencer.time_out(:isolate(0))
+  expect not sequencer.confirm(:isolate(0))
+  expect sequencer.orders() == []
+  expect sequencer.has_alarm() and not sequencer.is_safe() and not sequencer.is_waiting()
+}
+
+test "an unconfirmed isolation is an alarm even if another group covers its sections" {
+  var sequencer = started([[], []], [[0], [0, 1]])
+  sequencer.miss_both(0)
+  sequencer.miss_both(1)
+  expect sequencer.orders() == [:isolate(0), :isolate(1)]
+  expect sequencer.confirm(:isolate(1))
+  expect not sequencer.is_safe()
+  expect sequencer.time_out(:isolate(0))
+  expect sequencer.has_alarm() and not sequencer.is_safe()
+}

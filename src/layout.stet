@@ -14,3 +14,10 @@ pub data Layout {
     }
 
 pub fn Layout.section_count(self) -> Size { @feeders.size }
+
+// Whether all that feeds this group from outside is confirmed. A group loses power all at once, so
+// its sections needn't wait for one another.
+pub fn Layout.keeps_order(self, group: Size, is_confirmed: fn(Size) -> Bool) -> Bool {
+  members = @groups[group]
+  members.all(member => @feeders[member].all(feeder => is_confirmed(feeder) or members.has(feeder)))
+}

@@ -9,6 +9,7 @@ pub type Status =
   | retry_due
   | silent                  // It missed the retry too, and has no group yet.
   | isolating(group: Size)  // It's silent, and this group was chosen for it.
+  | stranded                // It's silent, and no group can be isolated for it.
   | stopped
   | isolated(group: Size)
 
@@ -23,6 +24,7 @@ pub type Sequencer {
   pub readonly layout: Layout,
   pub readonly sections: List<Status>,
   pub readonly switches: List<Switch>,
+  pub readonly has_alarm: Bool = false,
 }
 
 pub fn Sequencer.new(take layout: Layout) -> Sequencer {
@@ -59,17 +61,11 @@ fn Sequencer.smallest_group(self, section: Size) -> Size? {
   var smallest: Size? = none
   for group, members in @layout.groups {
     if smallest is some(best) and @layout.groups[best].size <= members.size { continue }
-    if members.has(section) and @keeps_order(members) { smallest = group }
+    if not members.has(section) { continue }
+    if @layout.keeps_order(group, feeder => @sections[feeder].is_confirmed()) { smallest = group }
   }
 
   smallest
-}
-
-// A group loses power all at once, so its sections needn't wait for one another.
-fn Sequencer.keeps_order(self, members: [Size]) -> Bool {
-  members.all(member => {
-    @layout.feeders[member].all(feeder => @sections[feeder].is_confirmed() or members.has(feeder))
-  })
 }
 
 // Returns none if the switch already has its order, on behalf of another section.
@@ -108,20 +104,64 @@ pub fn Sequencer.time_out(edit self, order: Order) -> Bool {
     :isolate(group) => {
       if @switches[group] is not :ordered { return false }
       @switches[group] = :unconfirmed
+      @has_alarm = true
     }
   }
 
   true
 }
 
+// Raises the alarm for each silent section that no group will ever qualify for, and returns those.
+// The others go on waiting for what feeds their groups.
+pub fn Sequencer.strand_hopeless(edit self) -> List<Size> {
+  var stranded = List<Size>()
+  if not @sections.has(:silent) { return stranded }
+
+  for section, has_hope in @best_case() {
+    if has_hope or @sections[section] is not :silent { continue }
+    @sections[section] = :stranded
+    @has_alarm = true
+    stranded.push(section)
+  }
+
+  stranded
+}
+
+// Says which sections could end up confirmed, if every order from now on were answered in time.
+fn Sequencer.best_case(self) -> List<Bool> {
+  var reached = @sections.map(status => status.is_confirmed())
+  loop {
+    count_before = reached.count(it => it)
+    for section, feeders in @layout.feeders {
+      can_answer = @sections[section] is :running | :ordered(_) | :retry_due
+      if can_answer and feeders.all(feeder => reached[feeder]) { reached[section] = true }
+    }
+
+    for group, members in @layout.groups {
+      if @may_isolate(group) and @layout.keeps_order(group, feeder => reached[feeder]) {
+        for member in members { reached[member] = true }
+      }
+    }
+
+    if reached.count(it => it) == count_before { return reached }
+  }
+}
+
+// Whether this group's switch has an order out, or a silent section that could call for one.
+fn Sequencer.may_isolate(self, group: Size) -> Bool {
+  match @switches[group] {
+    :ordered => true
+    :unused => @layout.groups[group].any(member => @sections[member] is :silent)
+    :confirmed | :unconfirmed => false
+  }
+}
+
 pub fn Sequencer.is_waiting(self) -> Bool {
   @sections.any(status => status is :ordered(_)) or @switches.has(:ordered)
 }
 
-pub fn Sequencer.has_alarm(self) -> Bool { @switches.has(:unconfirmed) }
-
 // A switch that has yet to answer could still raise an alarm, so it's waited for even if another
 // group has covered its sections.
 pub fn Sequencer.is_safe(self) -> Bool {
-  @sections.all(status => status.is_confirmed()) and not @has_alarm() and not @is_waiting()
+  @sections.all(status => status.is_confirmed()) and not @has_alarm and not @is_waiting()
 }

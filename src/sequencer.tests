@@ -117,7 +117,7 @@ test "an unconfirmed isolation is an alarm, which a late confirmation doesn't li
   expect sequencer.time_out(:isolate(0))
   expect not sequencer.confirm(:isolate(0))
   expect sequencer.orders() == []
-  expect sequencer.has_alarm() and not sequencer.is_safe() and not sequencer.is_waiting()
+  expect sequencer.has_alarm and not sequencer.is_safe() and not sequencer.is_waiting()
 }
 
 test "an unconfirmed isolation is an alarm even if another group covers its sections" {
@@ -128,5 +128,47 @@ test "an unconfirmed isolation is an alarm even if another group covers its sect
   expect sequencer.confirm(:isolate(1))
   expect not sequencer.is_safe()
   expect sequencer.time_out(:isolate(0))
-  expect sequencer.has_alarm() and not sequencer.is_safe()
+  expect sequencer.has_alarm and not sequencer.is_safe()
+}
+
+test "a section with no possible group is an alarm at once, and other branches go on" {
+  // Section 1 is outside the only group, and can't stop before section 0 does.
+  var sequencer = started([[], [0], [1], [], [3]], [[0, 2]])
+  sequencer.miss_both(0)
+  expect sequencer.orders() == []
+  expect sequencer.strand_hopeless() == [0] and sequencer.has_alarm
+  expect sequencer.strand_hopeless() == []
+  sequencer.answer(3)
+  expect sequencer.orders() == [:stop(4, :first)]
+}
+
+test "a group that waits for another branch is no alarm" {
+  var sequencer = started([[], [], [1], [0, 2]], [[0, 3]])
+  sequencer.miss_both(0)
+  expect sequencer.orders() == [] and sequencer.strand_hopeless() == []
+  sequencer.answer(1)
+  expect sequencer.orders() == [:stop(2, :first)] and sequencer.strand_hopeless() == []
+  sequencer.answer(2)
+  expect sequencer.orders() == [:isolate(0)]
+}
+
+test "a group may wait for another group, and falls with it" {
+  var sequencer = started([[], [], [0, 1]], [[0, 2], [1]])
+  sequencer.miss_both(0)
+  sequencer.miss_both(1)
+  expect sequencer.orders() == [:isolate(1)] and sequencer.strand_hopeless() == []
+  if each(true, false) {
+    expect sequencer.confirm(:isolate(1))
+    expect sequencer.orders() == [:isolate(0)]
+  } else {
+    expect sequencer.time_out(:isolate(1))
+    expect sequencer.orders() == [] and sequencer.strand_hopeless() == [0]
+  }
+}
+
+test "groups that wait for each other are an alarm" {
+  var sequencer = started([[], [], [0, 1], [0, 1]], [[0, 2], [1, 3]])
+  sequencer.miss_both(0)
+  sequencer.miss_both(1)
+  expect sequencer.orders() == [] and sequencer.strand_hopeless() == [0, 1]
 }

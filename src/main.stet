@@ -3,7 +3,10 @@ import cli
 import io
 import settings
 import system
-import ./mill
+import ./journal
+import ./mill { Mill }
+import ./report
+import ./shutdown
 
 fn main() -> u8 {
   _ = cli.read<mill.Options>("webstop") catch e { return cli.report(e) }
@@ -15,6 +18,13 @@ fn main() -> u8 {
     }
   }
 
-  for controller in machine.controllers { Console.print(controller.name) }
-  0
+  stop_machine(machine)
+}
+
+fn stop_machine(machine: Mill) -> u8 {
+  journal.keep(print => {
+    sequencer = shutdown.run(machine, print)
+    print(report.text(machine, sequencer))
+    report.verdict(sequencer).exit_code
+  })
 }

@@ -1,43 +1,10 @@
-// These tests run the real main on a simulated machine.
-import json
-import server/scenarios { CommandResult, run_command }
+// A mill file that's wrong is refused before any order is given.
+import server/scenarios { run_command }
+import ./plant { FakePlant, Plant, group, mill_file, section, with_mill }
 
-fn section(name: Str, fed_by: [Str] = [], address: Str = "127.0.0.1:7000", ms: Int = 1000) -> Text {
-  json.object()
-    .put("name", name)
-    .put("fed_by", fed_by)
-    .put("controller", address)
-    .put("timeout_ms", ms)
-    .finish()
-}
+with scenarios, Plant = FakePlant.new()
 
-fn group(name: Str, sections: [Str], address: Str = "127.0.0.1:7000", ms: Int = 1000) -> Text {
-  json.object()
-    .put("name", name)
-    .put("sections", sections)
-    .put("switch", address)
-    .put("timeout_ms", ms)
-    .finish()
-}
-
-fn mill_file(sections: [Text], groups: [Text] = []) -> Text {
-  "\{\"sections\": [{sections.join(",")}], \"groups\": [{groups.join(",")}]}"
-}
-
-fn with_mill(file: Str, scene: fn()) {
-  scenarios.run(main, autostart: false, files: [("mill.json", file.bytes)], scene)
-}
-
-test "sections may be listed in any order" with scenarios {
-  with_mill(
-    mill_file([section("reel", ["press"]), section("wire"), section("press", ["wire"])]),
-    () => {
-      expect run_command("mill.json") == CommandResult { stdout: "wire\npress\nreel\n" }
-    },
-  )
-}
-
-test "a file that can't be sequenced is refused" with scenarios {
+test "a file that can't be sequenced is refused" {
   wire = section("wire")
   cases: List<(Text, Str)> = [
     (mill_file([]), "there are no sections"),
@@ -64,10 +31,11 @@ test "a file that can't be sequenced is refused" with scenarios {
     run = run_command("mill.json")
     expect run.exit_code == 2 and run.stdout == ""
     expect run.stderr.contains(message)
+    expect Plant.transcript().is_empty()
   })
 }
 
-test "a missing file or argument is refused" with scenarios {
+test "a missing file or argument is refused" {
   with_mill("", () => {
     expect run_command("other.json").exit_code == 2
     expect run_command("").exit_code == 2

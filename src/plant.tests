@@ -1,0 +1,93 @@
+// Plays the controllers and isolation switches, which all listen on one simulated port.
+import json
+import net
+import streams
+import tasks
+import server/scenarios
+import ./main
+
+pub fn section(
+  name: Str,
+  fed_by: [Str] = [],
+  address: Str = "127.0.0.1:7000",
+  ms: Int = 1000,
+) -> Text {
+  json.object()
+    .put("name", name)
+    .put("fed_by", fed_by)
+    .put("controller", address)
+    .put("timeout_ms", ms)
+    .finish()
+}
+
+pub fn group(name: Str, sections: [Str], address: Str = "127.0.0.1:7000", ms: Int = 2000) -> Text {
+  json.object()
+    .put("name", name)
+    .put("sections", sections)
+    .put("switch", address)
+    .put("timeout_ms", ms)
+    .finish()
+}
+
+pub fn mill_file(sections: [Text], groups: [Text] = []) -> Text {
+  "\{\"sections\": [{sections.join(",")}], \"groups\": [{groups.join(",")}]}"
+}
+
+// What a device does with an order. `send` writes its text as it is, and hangs up.
+pub type Reaction = confirm_after(Duration) | ignore | send(Text)
+
+pub shared port Plant = FakePlant { script, receive, transcript }
+
+pub type FakePlant {
+  scripts: Map<Text, List<Reaction>> = Map(),
+  orders: List<Text> = [],
+  began: MonotonicTime? = none,
+}
+
+pub fn FakePlant.new() -> FakePlant { FakePlant {} }
+
+// Sets how the next copies of this order are met. Any other order is confirmed after 100 ms.
+pub fn FakePlant.script(edit self, order: Str, take reactions: List<Reaction>) {
+  @scripts[order] = reactions
+}
+
+pub fn FakePlant.receive(edit self, order: Str, now: MonotonicTime) -> Reaction {
+  began = @began else now
+  @began = began
+  @orders.push("{(F64((now - began).ms()) / 1000.0).to_fixed(1)} {order}")
+  edit reactions = @scripts.get_or_insert(order, [])
+  if reactions.is_empty() { :confirm_after(100ms) } else { reactions.remove(0) }
+}
+
+// Every order that has arrived, with its time in seconds since the first.
+pub fn FakePlant.transcript(self) -> List<Text> { @orders.sorted() }
+
+fn answer(client: net.Conn) {
+  var lines = streams.LineReader.new(1000)
+  if not client.next_line(edit lines) { return }
+  order = lines.line().utf8_lossy()
+  match Plant.receive(order, Clock.monotonic()) {
+    :confirm_after(delay) => if tasks.sleep(delay) is :woke {
+      client.add("{order.replace("STOP ", "STOPPED ").replace("ISOLATE ", "ISOLATED ")}\n")
+    }
+    :ignore => _ = client.next()
+    :send(text) => client.add(text)
+  }
+}
+
+fn serve() {
+  listener = net.listen("127.0.0.1", 7000) catch e { panic("the plant can't listen: {e}") }
+
+  // The command may have hung up, which doesn't trouble a device.
+  tasks.workers(() => listener.next_client(), client => answer(client) catch _ {})
+}
+
+pub fn with_mill(file: Str, scene: fn()) {
+  scenarios.run(
+    main.main,
+    autostart: false,
+    files: [("mill.json", file.bytes)],
+    beside: serve,
+    scene,
+  )
+}

@@ -1,0 +1,33 @@
+// Words the end of a run: each section's last known state, and whether the machine is safe.
+import ./mill { Mill }
+import ./sequencer { Sequencer, Status }
+
+pub table Verdict | exit_code: u8 | message: Str {
+  safe            | 0             | "SAFE: every section is stopped or isolated"
+  alarm           | 1             | "ALARM: the machine is NOT confirmed safe"
+}
+
+pub fn verdict(sequencer: Sequencer) -> Verdict {
+  if sequencer.is_safe() { :safe } else { :alarm }
+}
+
+pub fn text(mill: Mill, sequencer: Sequencer) -> Text {
+  var report = "\n"
+  for section, status in sequencer.sections {
+    report.add("{mill.controllers[section].name}: {describe(status, mill)}\n")
+  }
+
+  report + verdict(sequencer).message
+}
+
+fn describe(status: Status, mill: Mill) -> Text {
+  match status {
+    :running => "not told to stop"
+    :ordered(_) | :retry_due => "told to stop, unconfirmed"
+    :silent => "silent, waiting for a group"
+    :isolating(group) => "silent, isolation of {mill.switches[group].name} unconfirmed"
+    :stranded => "silent, no group qualifies"
+    :stopped => "stopped"
+    :isolated(group) => "isolated by {mill.switches[group].name}"
+  }
+}

@@ -1,0 +1,152 @@
+// Runs the real main against a simulated plant.
+import sim
+import server/scenarios { CommandResult, run_command, start_command }
+import ./plant { FakePlant, Plant, Reaction, group, mill_file, section, with_mill }
+
+with scenarios, Plant = FakePlant.new()
+
+// Two wires feed the press, which feeds the dryer. They're listed out of order on purpose.
+fn with_machine(scene: fn()) {
+  sim.set_max_delay(0ms)
+  sections = [
+    section("dryer", ["press"]),
+    section("top"),
+    section("bottom"),
+    section("press", ["top", "bottom"]),
+  ]
+
+  groups = [group("all", ["top", "press", "dryer"]), group("wet end", ["top", "press"])]
+  with_mill(mill_file(sections, groups), scene)
+}
+
+// The output, without the time at the start of each line of the log.
+fn without_times(stdout: Str) -> Text {
+  stdout.lines()
+    .map(line => if line.starts_with("2027-") { line.cut(' ').1 else "" } else { line })
+    .join("\n")
+}
+
+test "independent sections stop together, and the others wait for all that feeds them" {
+  with_machine(() => {
+    Plant.script("STOP bottom", [:confirm_after(700ms)])
+    run = run_command("mill.json")
+    expect Plant.transcript()
+      == ["0.0 STOP bottom", "0.0 STOP top", "0.7 STOP press", "0.8 STOP dryer"]
+    expect run.exit_code == 0 and run.stderr == ""
+    expect without_times(run.stdout) == """
+      section top: told to stop
+      section bottom: told to stop
+      section top: stopped
+      section bottom: stopped
+      section press: told to stop
+      section press: stopped
+      section dryer: told to stop
+      section dryer: stopped
+
+      top: stopped
+      bottom: stopped
+      press: stopped
+      dryer: stopped
+      SAFE: every section is stopped or isolated
+      """
+  })
+}
+
+test "anything but the section's own whole acknowledgment is a miss, and gets a retry" {
+  replies = [
+    "",
+    "STOPPED bottom\n",
+    "STOPPED top",
+    "STOPPED top2\n",
+    "ISOLATED top\n",
+    "x".repeat(999),
+  ]
+  reactions = replies.map(reply => Reaction.send(reply)) + [Reaction.ignore]
+  reaction = reactions[each(0..reactions.size)]
+  with_machine(() => {
+    Plant.script("STOP top", [reaction])
+    expect run_command("mill.json").exit_code == 0
+    expect Plant.transcript()[2..] == ["1.0 STOP top", "1.1 STOP press", "1.2 STOP dryer"]
+  })
+}
+
+test "a reply to the first order counts during the retry" {
+  with_machine(() => {
+    Plant.script("STOP top", [:confirm_after(1500ms), :ignore])
+    expect run_command("mill.json").exit_code == 0
+    expect Plant.transcript()[2..] == ["1.0 STOP top", "1.5 STOP press", "1.6 STOP dryer"]
+  })
+}
+
+test "a silent section's smallest group is isolated, despite a late reply" {
+  with_machine(() => {
+    Plant.script("STOP top", [:ignore, :confirm_after(1200ms)])
+    Plant.script("ISOLATE wet end", [:confirm_after(500ms)])
+    run = run_command("mill.json")
+    expect Plant.transcript()[2..] == ["1.0 STOP top", "2.0 ISOLATE wet end", "2.5 STOP dryer"]
+    expect run.exit_code == 0
+    expect without_times(run.stdout).ends_with("""
+      group wet end: told to isolate, because top is silent
+      section top: late reply ignored
+      group wet end: isolated
+      section dryer: told to stop
+      section dryer: stopped
+
+      top: isolated by wet end
+      bottom: stopped
+      press: isolated by wet end
+      dryer: stopped
+      SAFE: every section is stopped or isolated
+      """)
+  })
+}
+
+fn expect_alarm(run: CommandResult, report: Str) {
+  expect run.exit_code == 1 and not run.stdout.contains("SAFE")
+  expect without_times(run.stdout).ends_with("{report}\nALARM: the machine is NOT confirmed safe")
+}
+
+test "an unconfirmed isolation is an alarm" {
+  with_machine(() => {
+    Plant.script("STOP top", [:ignore, :ignore])
+    Plant.script("ISOLATE wet end", [:confirm_after(2100ms)])
+    expect_alarm(run_command("mill.json"), """
+      ALARM: group wet end didn't confirm its isolation in 2s
+
+      top: silent, isolation of wet end unconfirmed
+      bottom: stopped
+      press: not told to stop
+      dryer: not told to stop
+      """)
+    expect Plant.transcript()[2..] == ["1.0 STOP top", "2.0 ISOLATE wet end"]
+  })
+}
+
+test "a controller that's down and has no group is an alarm, and the other branch still stops" {
+  sections = [section("a", address: "127.0.0.1:7001"), section("b", ms: 9000), section("c", ["b"])]
+  with_mill(mill_file(sections), () => {
+    Plant.script("STOP b", [:confirm_after(5s)])
+    expect_alarm(run_command("mill.json"), """
+      ALARM: section a is silent, and no group qualifies
+      section b: stopped
+      section c: told to stop
+      section c: stopped
+
+      a: silent, no group qualifies
+      b: stopped
+      c: stopped
+      """)
+  })
+}
+
+test "the machine is stopped even if nobody reads the log" {
+  with_machine(() => {
+    process = start_command("mill.json")
+    process.close_output()
+    expect process.wait_for_exit(1m) == 0
+    expect Plant.transcript().size == 4
+    expect process.stderr().contains("output was lost")
+    expect process.stderr()
+      .ends_with("dryer: stopped\nSAFE: every section is stopped or isolated\n")
+  })
+}

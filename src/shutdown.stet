@@ -1,0 +1,109 @@
+// Carries out a shutdown. One task owns the sequencer and makes every decision. Each order gets a
+// task of its own, which only reports back what happened.
+import queue
+import tasks
+import ./devices
+import ./mill { Device, Mill }
+import ./sequencer { Order, Sequencer }
+
+type News = confirmed(Order) | timed_out(Order) | trouble(Order, Text)
+
+// Neither queue needs a limit, since a section has at most two orders and a group at most one.
+shared port Outbox = queue.Queue<Order> { handle }
+shared port Inbox = queue.Queue<News> { handle }
+
+fn outbox(take request: queue.Request<Order>) -> queue.Response<Order> { Outbox.handle(request) }
+fn inbox(take request: queue.Request<News>) -> queue.Response<News> { Inbox.handle(request) }
+
+fn send(order: Order) {
+  if not queue.try_put(outbox, order) { panic("the outbox is open and has no limit") }
+}
+
+fn tell(take news: News) {
+  if not queue.try_put(inbox, news) { panic("the inbox is open and has no limit") }
+}
+
+// Returns once there's nothing left to wait for.
+pub fn run(mill: Mill, print: fn(take Text)) -> Sequencer {
+  with Outbox = queue.Queue<Order>.new(Size.largest()),
+      Inbox = queue.Queue<News>.new(Size.largest()) {
+    tasks.cancel_when(
+      () => coordinate(mill, text => print("{Clock.now()} {text}")),
+      () => tasks.workers(
+        max_tasks: tasks.unlimited,
+        () => queue.pop(outbox),
+        order => deliver(mill, order),
+      ),
+    )
+  }
+}
+
+fn coordinate(mill: Mill, log: fn(Str)) -> Sequencer {
+  var sequencer = Sequencer.new(mill.layout)
+  loop {
+    give_orders(edit sequencer, mill, log)
+    if not sequencer.is_waiting() { break }
+    :ok(batch) = queue.pop_many(inbox, Size.largest()) else break
+    for news in batch { take_in(edit sequencer, news, mill, log) }
+  }
+
+  sequencer
+}
+
+fn give_orders(edit sequencer: Sequencer, mill: Mill, log: fn(Str)) {
+  for section, controller in mill.controllers {
+    order = sequencer.next_order(section) else continue
+    send(order)
+    log(match order {
+      :stop(_, :first) => "{subject(mill, order)}: told to stop"
+      :stop(_, :retry) => "{subject(mill, order)}: told to stop again"
+      :isolate(_) => "{subject(mill, order)}: told to isolate, because {controller.name} is silent"
+    })
+  }
+
+  for section in sequencer.strand_hopeless() {
+    log("ALARM: section {mill.controllers[section].name} is silent, and no group qualifies")
+  }
+}
+
+fn take_in(edit sequencer: Sequencer, news: News, mill: Mill, log: fn(Str)) {
+  match news {
+    :confirmed(order) => {
+      done = if order is :stop(_, _) { "stopped" } else { "isolated" }
+      outcome = if sequencer.confirm(order) { done } else { "late reply ignored" }
+      log("{subject(mill, order)}: {outcome}")
+    }
+    :timed_out(order) => if sequencer.time_out(order) {
+      timeout = recipient(mill, order).timeout
+      log(match order {
+        :stop(_, _) => "{subject(mill, order)}: no acknowledgment in {timeout}"
+        :isolate(_) => "ALARM: {subject(mill, order)} didn't confirm its isolation in {timeout}"
+      })
+    }
+    :trouble(order, text) => log("{subject(mill, order)}: {text}")
+  }
+}
+
+// An order that fails early still gets its whole time. Otherwise a controller that's out of reach
+// for an instant would use up its retry in that same instant.
+fn deliver(mill: Mill, order: Order) {
+  device = recipient(mill, order)
+  _ = tasks.all(
+    () => match devices.exchange(device, if order is :stop(_, _) { :stop } else { :isolate }) {
+      :confirmed => tell(:confirmed(order))
+      :trouble(text) => if not tasks.is_canceled() { tell(:trouble(order, text)) }
+    },
+    () => if tasks.sleep(device.timeout) is :woke { tell(:timed_out(order)) },
+  )
+}
+
+fn recipient(mill: Mill, order: Order) -> read Device {
+  match order {
+    :stop(section, _) => mill.controllers[section]
+    :isolate(group) => mill.switches[group]
+  }
+}
+
+fn subject(mill: Mill, order: Order) -> Text {
+  "{if order is :stop(_, _) { "section" } else { "group" }} {recipient(mill, order).name}"
+}

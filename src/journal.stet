@@ -9,7 +9,7 @@ shared port Lines = queue.Queue<Text> { handle }
 fn lines(take request: queue.Request<Text>) -> queue.Response<Text> { Lines.handle(request) }
 
 // Runs `work`, which prints through the function that it's given, and then waits for the output to
-// be written.
+// be written, even if the task has been canceled.
 pub fn keep<R: Owned>(work: fn(fn(take Text)) -> R) -> R {
   with Lines = queue.Queue<Text>.new(Size.largest()) {
     (result, _) = tasks.all(
@@ -21,7 +21,7 @@ pub fn keep<R: Owned>(work: fn(fn(take Text)) -> R) -> R {
         queue.close(lines)
         result
       },
-      () => write_lines(),
+      () => tasks.uncanceled(forever, write_lines),
     )
 
     result

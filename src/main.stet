@@ -2,11 +2,15 @@
 import cli
 import io
 import settings
+import sockets
 import system
 import ./journal
 import ./mill { Mill }
 import ./report
 import ./shutdown
+
+// After a signal, this is how long a slow reader has to take the report.
+const report_grace = 5s
 
 fn main() -> u8 {
   _ = cli.read<mill.Options>("webstop") catch e { return cli.report(e) }
@@ -18,7 +22,9 @@ fn main() -> u8 {
     }
   }
 
-  stop_machine(machine)
+  (exit_code, _) =
+    sockets.until_signal([:int, :term, :hup], report_grace, () => stop_machine(machine))
+  exit_code
 }
 
 fn stop_machine(machine: Mill) -> u8 {

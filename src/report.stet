@@ -5,10 +5,11 @@ import ./sequencer { Sequencer, Status }
 pub table Verdict | exit_code: u8 | message: Str {
   safe            | 0             | "SAFE: every section is stopped or isolated"
   alarm           | 1             | "ALARM: the machine is NOT confirmed safe"
+  interrupted     | 3             | "INTERRUPTED: the machine is NOT confirmed safe"
 }
 
 pub fn verdict(sequencer: Sequencer) -> Verdict {
-  if sequencer.is_safe() { :safe } else { :alarm }
+  if sequencer.is_safe() { :safe } else if sequencer.has_alarm { :alarm } else { :interrupted }
 }
 
 pub fn text(mill: Mill, sequencer: Sequencer) -> Text {

@@ -1,6 +1,7 @@
 // Runs the real main against a simulated plant.
 import sim
-import server/scenarios { CommandResult, run_command, start_command }
+import unix
+import server/scenarios { CommandResult, run_command, start_command, wait }
 import ./plant { FakePlant, Plant, Reaction, group, mill_file, section, with_mill }
 
 with scenarios, Plant = FakePlant.new()
@@ -148,5 +149,51 @@ test "the machine is stopped even if nobody reads the log" {
     expect process.stderr().contains("output was lost")
     expect process.stderr()
       .ends_with("dryer: stopped\nSAFE: every section is stopped or isolated\n")
+  })
+}
+
+fn interrupt_after(delay: Duration, signal: unix.SignalKind = :int) -> CommandResult {
+  process = start_command("mill.json")
+  wait(delay)
+  process.signal(signal)
+  exit_code = process.wait_for_exit(50ms) else panic("it exits at once")
+  wait(1m)
+  CommandResult { exit_code, stdout: process.stdout(), stderr: process.stderr() }
+}
+
+test "an interrupted run reports each section's last known state" {
+  with_machine(() => {
+    Plant.script("STOP top", [:confirm_after(600ms)])
+    run = interrupt_after(500ms, each(:int, :term, :hup))
+    expect run.exit_code == 3 and run.stderr == ""
+    expect Plant.transcript() == ["0.0 STOP bottom", "0.0 STOP top"]
+    expect without_times(run.stdout).ends_with("""
+      section bottom: stopped
+      interrupted: no more orders will be given
+
+      top: told to stop, unconfirmed
+      bottom: stopped
+      press: not told to stop
+      dryer: not told to stop
+      INTERRUPTED: the machine is NOT confirmed safe
+      """)
+  })
+}
+
+test "an interruption isn't taken for a failed isolation" {
+  with_machine(() => {
+    Plant.script("STOP top", [:ignore, :ignore])
+    Plant.script("ISOLATE wet end", [:ignore])
+    run = interrupt_after(3s)
+    expect run.exit_code == 3 and not run.stdout.contains("ALARM")
+    expect run.stdout.contains("top: silent, isolation of wet end unconfirmed\n")
+  })
+}
+
+test "an interruption doesn't hide an alarm" {
+  with_mill(mill_file([section("a"), section("b", ms: 9000)]), () => {
+    Plant.script("STOP a", [:ignore, :ignore])
+    Plant.script("STOP b", [:ignore])
+    expect_alarm(interrupt_after(3s), "a: silent, no group qualifies\nb: told to stop, unconfirmed")
   })
 }

@@ -23,7 +23,7 @@ fn tell(take news: News) {
   if not queue.try_put(inbox, news) { panic("the inbox is open and has no limit") }
 }
 
-// Returns once there's nothing left to wait for.
+// Returns once there's nothing left to wait for, or the task is canceled.
 pub fn run(mill: Mill, print: fn(take Text)) -> Sequencer {
   with Outbox = queue.Queue<Order>.new(Size.largest()),
       Inbox = queue.Queue<News>.new(Size.largest()) {
@@ -40,13 +40,16 @@ pub fn run(mill: Mill, print: fn(take Text)) -> Sequencer {
 
 fn coordinate(mill: Mill, log: fn(Str)) -> Sequencer {
   var sequencer = Sequencer.new(mill.layout)
-  loop {
+  while not tasks.is_canceled() {
     give_orders(edit sequencer, mill, log)
-    if not sequencer.is_waiting() { break }
+    if not sequencer.is_waiting() { return sequencer }
     :ok(batch) = queue.pop_many(inbox, Size.largest()) else break
     for news in batch { take_in(edit sequencer, news, mill, log) }
   }
 
+  // News that came just before the interruption is part of the last known state.
+  for news in queue.drain(inbox) { take_in(edit sequencer, news, mill, log) }
+  log("interrupted: no more orders will be given")
   sequencer
 }
 

@@ -36,11 +36,12 @@ pub fn mill_file(sections: [Text], groups: [Text] = []) -> Text {
 // What a device does with an order. `send` writes its text as it is, and hangs up.
 pub type Reaction = confirm_after(Duration) | ignore | send(Text)
 
-pub shared port Plant = FakePlant { script, receive, transcript }
+pub shared port Plant = FakePlant { script, receive, note_reply, transcript, history }
 
 pub type FakePlant {
   scripts: Map<Text, List<Reaction>> = Map(),
   orders: List<Text> = [],
+  lines: List<Text> = [],
   began: MonotonicTime? = none,
 }
 
@@ -52,12 +53,18 @@ pub fn FakePlant.script(edit self, order: Str, take reactions: List<Reaction>) {
 }
 
 pub fn FakePlant.receive(edit self, order: Str, now: MonotonicTime) -> Reaction {
+  @lines.push(order)
   began = @began else now
   @began = began
   @orders.push("{(F64((now - began).ms()) / 1000.0).to_fixed(1)} {order}")
   edit reactions = @scripts.get_or_insert(order, [])
   if reactions.is_empty() { :confirm_after(100ms) } else { reactions.remove(0) }
 }
+
+pub fn FakePlant.note_reply(edit self, reply: Str) { @lines.push(reply) }
+
+// Every order and confirmation, in sequence.
+pub fn FakePlant.history(self) -> List<Text> { @lines }
 
 // Every order that has arrived, with its time in seconds since the first.
 pub fn FakePlant.transcript(self) -> List<Text> { @orders.sorted() }
@@ -68,7 +75,9 @@ fn answer(client: net.Conn) {
   order = lines.line().utf8_lossy()
   match Plant.receive(order, Clock.monotonic()) {
     :confirm_after(delay) => if tasks.sleep(delay) is :woke {
-      client.add("{order.replace("STOP ", "STOPPED ").replace("ISOLATE ", "ISOLATED ")}\n")
+      reply = order.replace("STOP ", "STOPPED ").replace("ISOLATE ", "ISOLATED ")
+      Plant.note_reply(reply)
+      client.add("{reply}\n")
     }
     :ignore => _ = client.next()
     :send(text) => client.add(text)

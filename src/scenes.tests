@@ -197,3 +197,49 @@ test "an interruption doesn't hide an alarm" {
     expect_alarm(interrupt_after(3s), "a: silent, no group qualifies\nb: told to stop, unconfirmed")
   })
 }
+
+// Which of `with_machine`'s sections the plant has stopped or isolated in this part of its history.
+fn halted(history: [Text]) -> Set<Text> {
+  var names = Set<Text>()
+  for line in history {
+    if line.strip_prefix("STOPPED ") is some(name) { names.add(name) }
+    if line == "ISOLATED wet end" { names.extend(["top", "press"]) }
+    if line == "ISOLATED all" { names.extend(["top", "press", "dryer"]) }
+  }
+
+  names
+}
+
+fn expect_no_harm(run: CommandResult) {
+  history = Plant.history()
+  for at, line in history {
+    before = halted(history[..at])
+
+    // Only the dryer has no smaller group.
+    if line == "ISOLATE all" { expect history[..at].has("STOP dryer") }
+    expect history.count(other => other == line) <= if line.starts_with("STOP") { 2 } else { 1 }
+    if line == "ISOLATE wet end" { expect before.has("bottom") }
+    if line == "STOP press" { expect before.has("top") and before.has("bottom") }
+    if line == "STOP dryer" { expect before.size >= 3 and before.has("press") }
+  }
+
+  if run.exit_code == 0 or run.stdout.contains("SAFE") { expect halted(history).size == 4 }
+}
+
+test "whatever fails, the plant sees its orders in sequence, and SAFE is true" {
+  with_machine(() => {
+    Plant.script("STOP top", List.filled(each(0, 2), Reaction.ignore))
+    expect_no_harm(simulate(() => run_command("mill.json")))
+  })
+}
+
+test "a reply or a signal may come at the same instant as a timeout" {
+  with_machine(() => {
+    Plant.script("STOP top", [:confirm_after(2s), :confirm_after(1s)])
+    Plant.script("STOP bottom", [:ignore, :confirm_after(999ms)])
+    delay = each(1s, 2s, 2100ms, 1m)
+    run = simulate(only: [], () => interrupt_after(delay))
+    expect_no_harm(run)
+    expect run.stdout.contains("\ndryer: ")
+  })
+}

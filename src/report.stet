@@ -9,6 +9,12 @@ pub table Verdict | exit_code: u8 | message: Str {
 }
 
 pub fn verdict(sequencer: Sequencer) -> Verdict {
+  claim if result is :safe or result.exit_code == 0 {
+    every status in sequencer.sections { status is :stopped | :isolated(_) }
+  }
+
+  claim (result is :alarm) == sequencer.has_alarm
+
   if sequencer.is_safe() { :safe } else if sequencer.has_alarm { :alarm } else { :interrupted }
 }
 

@@ -4,9 +4,9 @@ import ./layout { Layout }
 pub type Attempt = first | retry
 
 pub type Status =
-  | running           // It hasn't been told to stop.
-  | ordered(Attempt)  // It has been told, and its time hasn't run out.
-  | retry_due
+  | running                 // It hasn't been told to stop.
+  | ordered(Attempt)        // It has been told, and its time hasn't run out.
+  | retry_due               // It missed the first order.
   | silent                  // It missed the retry too, and has no group yet.
   | isolating(group: Size)  // It's silent, and this group was chosen for it.
   | stranded                // It's silent, and no group can be isolated for it.
@@ -26,8 +26,102 @@ pub type Sequencer {
   pub readonly switches: List<Switch>,
   pub readonly has_alarm: Bool = false,
 }
+  claim @sections.size == @layout.feeders.size and @switches.size == @layout.groups.size
+  // Nothing has been done to a section while something that feeds it may still be running.
+  claim every section in 0..@sections.size {
+    @sections[section] is :running or feeders_halted(@layout, @sections, section)
+  }
+  claim every group in 0..@switches.size {
+    @switches[group] is :unused or safe_to_cut(@layout, @sections, group)
+  }
+  claim if @switches.has(:unconfirmed) or @sections.has(:stranded) { @has_alarm }
+  // An alarm is never lifted, and no section or switch ever goes back a stage. So no order is given
+  // twice, and a section that was given up on never counts as stopped.
+  claim every method {
+    identical(@layout, old @layout) and (@has_alarm or not old @has_alarm)
+  }
+  claim every method {
+    every section in 0..@sections.size { may_follow((old @sections)[section], @sections[section]) }
+  }
+  claim every method {
+    every group in 0..@switches.size {
+      (old @switches)[group] is :unused or @switches[group] is not :unused
+    }
+  }
+  // Only a reply can make a section count as stopped or isolated.
+  claim every method except [confirm] {
+    every section in 0..@sections.size {
+      halted(@sections[section]) == halted((old @sections)[section])
+    }
+  }
+  // Only a timeout can make an order count as missed.
+  claim every method except [time_out] {
+    every section in 0..@sections.size {
+      if @sections[section] is :retry_due | :silent {
+        @sections[section] == (old @sections)[section]
+      }
+    }
+  }
+
+spec fn halted(status: Status) -> Bool { status is :stopped | :isolated(_) }
+
+spec fn halted_at(sections: [Status], section: Int) -> Bool {
+  0 <= section < sections.size and halted(sections[section])
+}
+
+spec fn feeders_halted(layout: Layout, sections: [Status], section: Int) -> Bool {
+  0 <= section < layout.feeders.size
+    and every feeder in layout.feeders[section] { halted_at(sections, feeder) }
+}
+
+spec fn safe_to_cut(layout: Layout, sections: [Status], group: Int) -> Bool {
+  0 <= group < layout.groups.size and every member in layout.groups[group] {
+    every feeder in layout.feeders[member] {
+      halted_at(sections, feeder) or layout.groups[group].has(feeder)
+    }
+  }
+}
+
+spec fn qualifies(layout: Layout, sections: [Status], group: Int, section: Size) -> Bool {
+  safe_to_cut(layout, sections, group) and layout.groups[group].has(section)
+}
+
+spec fn is_smallest(layout: Layout, sections: [Status], group: Int, section: Size) -> Bool {
+  qualifies(layout, sections, group, section) and every other in 0..layout.groups.size {
+    if qualifies(layout, sections, other, section) {
+      layout.groups[group].size < layout.groups[other].size
+        or (layout.groups[group].size == layout.groups[other].size and group <= other)
+    }
+  }
+}
+
+spec fn may_follow(was: Status, now: Status) -> Bool {
+  now == was or now is :isolated(_) or match was {
+    :running => now is :ordered(:first)
+    :ordered(:first) => now is :retry_due | :stopped
+    :retry_due => now is :ordered(:retry) | :stopped
+    :ordered(:retry) => now is :silent | :stopped
+    :silent => now is :isolating(_) | :stranded
+    :isolating(_) | :stranded | :stopped | :isolated(_) => false
+  }
+}
+
+// The web is never driven into a section that has been told to stop or cut off, from however far
+// upstream. Each section in `path` is fed by the next.
+pub proof fn nothing_runs_upstream(sequencer: Sequencer, path: [Size]) {
+  require path.size > 0, every section in path { section < sequencer.sections.size }
+  require every at in 1..path.size { sequencer.layout.feeders[path[at - 1]].has(path[at]) }
+  require sequencer.sections[path[0]] is not :running
+  claim every at in 1..path.size { halted(sequencer.sections[path[at]]) }
+
+  if path.size > 1 { nothing_runs_upstream(sequencer, path[..path.size - 1]) }
+}
 
 pub fn Sequencer.new(take layout: Layout) -> Sequencer {
+  claim identical(result.layout, old layout) and not result.has_alarm
+  claim every status in result.sections { status is :running }
+  claim every switch in result.switches { switch is :unused }
+
   Sequencer {
     sections: List.filled(layout.section_count(), Status.running),
     switches: List.filled(layout.groups.size, Switch.unused),
@@ -38,6 +132,31 @@ pub fn Sequencer.new(take layout: Layout) -> Sequencer {
 // Returns the order that this section calls for now, if any, and counts it as given.
 pub fn Sequencer.next_order(edit self, section: Size) -> Order? {
   require section < @sections.size
+  claim if result is some(:stop(told, attempt)) {
+    told == section
+      and @sections[section] == :ordered(attempt)
+      and feeders_halted(@layout, old @sections, section)
+  }
+
+  claim (result is some(:stop(_, :first)))
+    == ((old @sections)[section] is :running and feeders_halted(@layout, old @sections, section))
+  claim (result is some(:stop(_, :retry))) == ((old @sections)[section] is :retry_due)
+  claim if result is some(:isolate(group)) {
+    (old @sections)[section] is :silent
+      and is_smallest(@layout, old @sections, group, section)
+      and (old @switches)[group] is :unused
+      and @switches[group] is :ordered
+  }
+
+  // A silent section gets its group as soon as one qualifies, and that group gets its order.
+  claim if @sections[section] is :silent {
+    every group in 0..@switches.size { not qualifies(@layout, old @sections, group, section) }
+  }
+
+  claim if (old @sections)[section] is :silent and @sections[section] is :isolating(group) {
+    is_smallest(@layout, old @sections, group, section)
+      and (result == :isolate(group) or (old @switches)[group] is not :unused)
+  }
 
   match @sections[section] {
     :running if @is_unfed(section) => @order_stop(section, :first)
@@ -52,12 +171,20 @@ fn Sequencer.is_unfed(self, section: Size) -> Bool {
 }
 
 fn Sequencer.order_stop(edit self, section: Size, attempt: Attempt) -> Order {
+  proved require section < @sections.size and feeders_halted(@layout, @sections, section)
+  proved require may_follow(@sections[section], :ordered(attempt))
+
   @sections[section] = :ordered(attempt)
   :stop(section, attempt)
 }
 
 // Of groups that are equally small, this takes the first that the mill listed.
 fn Sequencer.smallest_group(self, section: Size) -> Size? {
+  claim if result is some(group) { is_smallest(@layout, @sections, group, section) }
+  claim if result is none {
+    every group in 0..@switches.size { not qualifies(@layout, @sections, group, section) }
+  }
+
   var smallest: Size? = none
   for group, members in @layout.groups {
     if smallest is some(best) and @layout.groups[best].size <= members.size { continue }
@@ -70,6 +197,9 @@ fn Sequencer.smallest_group(self, section: Size) -> Size? {
 
 // Returns none if the switch already has its order, on behalf of another section.
 fn Sequencer.order_isolation(edit self, section: Size, group: Size) -> Order? {
+  proved require section < @sections.size and @sections[section] is :silent
+  proved require safe_to_cut(@layout, @sections, group)
+
   @sections[section] = :isolating(group)
   if @switches[group] is not :unused { return none }
   @switches[group] = :ordered
@@ -79,6 +209,24 @@ fn Sequencer.order_isolation(edit self, section: Size, group: Size) -> Order? {
 // Takes a reply, and returns false if it came too late to count. A reply to the first order still
 // counts during the retry, since the section has stopped either way.
 pub fn Sequencer.confirm(edit self, order: Order) -> Bool {
+  claim result == match order {
+    :stop(section, _) => (old @sections)[section] is :ordered(_) | :retry_due
+    :isolate(group) => (old @switches)[group] is :ordered
+  }
+
+  claim if not result { identical(self, old self) }
+
+  // A reply confirms exactly the sections that it speaks for.
+  claim if result {
+    every section in 0..@sections.size {
+      @sections[section] == match order {
+        :stop(told, _) if told == section => :stopped
+        :isolate(group) if @layout.groups[group].has(section) => :isolated(group)
+        else => (old @sections)[section]
+      }
+    }
+  }
+
   match order {
     :stop(section, _) => {
       if @sections[section] is not :ordered(_) | :retry_due { return false }
@@ -96,6 +244,12 @@ pub fn Sequencer.confirm(edit self, order: Order) -> Bool {
 
 // Notes that an order's time is up, and returns false if it was no longer being waited for.
 pub fn Sequencer.time_out(edit self, order: Order) -> Bool {
+  claim if order is :stop(section, attempt) and (old @sections)[section] == :ordered(attempt) {
+    @sections[section] == if attempt is :first { :retry_due } else { :silent }
+  }
+
+  claim if order is :isolate(group) and (old @switches)[group] is :ordered { @has_alarm }
+
   match order {
     :stop(section, attempt) => {
       if @sections[section] != :ordered(attempt) { return false }
@@ -163,5 +317,10 @@ pub fn Sequencer.is_waiting(self) -> Bool {
 // A switch that has yet to answer could still raise an alarm, so it's waited for even if another
 // group has covered its sections.
 pub fn Sequencer.is_safe(self) -> Bool {
+  claim result
+    == (not @has_alarm
+      and not @switches.has(:ordered)
+      and every status in @sections { halted(status) })
+
   @sections.all(status => status.is_confirmed()) and not @has_alarm and not @is_waiting()
 }

@@ -39,6 +39,11 @@ pub fn run(mill: Mill, print: fn(take Text)) -> Sequencer {
 }
 
 fn coordinate(mill: Mill, log: fn(Str)) -> Sequencer {
+  // Every order that goes out is the one that the sequencer has just given.
+  claim before send(order) {
+    last Sequencer.next_order returned some(given) and given == order
+  }
+
   var sequencer = Sequencer.new(mill.layout)
   while not tasks.is_canceled() {
     give_orders(edit sequencer, mill, log)

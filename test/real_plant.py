@@ -1,0 +1,120 @@
+#!/usr/bin/env python3
+"""Runs the built program against devices on real sockets: signals, pipes and a very large machine."""
+import asyncio
+import json
+import os
+import resource
+import signal
+from asyncio.subprocess import PIPE
+
+
+class Plant:
+    """Confirms every order at once, apart from those in `ignored`."""
+
+    def __init__(self, feeders, groups=None, ignored=(), timeout_ms=60_000):
+        self.feeders, self.groups = feeders, groups or {}
+        self.ignored, self.timeout_ms = set(ignored), timeout_ms
+        self.orders, self.halted, self.out_of_turn = [], set(), []
+
+    async def answer(self, reader, writer):
+        order = (await reader.readline()).decode().strip()
+        self.orders.append(order)
+        word, name = order.split(" ", 1)
+        members = {name} if word == "STOP" else set(self.groups[name])
+        if any(f not in self.halted and f not in members for m in members for f in self.feeders[m]):
+            self.out_of_turn.append(order)
+        if order in self.ignored:
+            try:
+                await reader.read()
+            except ConnectionError:
+                pass
+        else:
+            self.halted |= members
+            writer.write(f"{'STOPPED' if word == 'STOP' else 'ISOLATED'} {name}\r\n".encode())
+        writer.close()
+
+    async def start(self, stdout=PIPE):
+        self.server = await asyncio.start_server(self.answer, "127.0.0.1", 0, backlog=4096)
+        address = f"127.0.0.1:{self.server.sockets[0].getsockname()[1]}"
+        sections = [
+            dict(name=name, fed_by=fed_by, controller=address,
+                 timeout_ms=self.timeout_ms if f"STOP {name}" in self.ignored else 60_000)
+            for name, fed_by in self.feeders.items()
+        ]
+        groups = [
+            dict(name=name, sections=members, switch=address, timeout_ms=60_000)
+            for name, members in self.groups.items()
+        ]
+        with open("mill.json", "w") as file:
+            json.dump(dict(sections=sections, groups=groups), file)
+        self.process = await asyncio.create_subprocess_exec(
+            os.environ["PROGRAM"], "mill.json", stdout=stdout, stderr=PIPE)
+
+    async def wait_for_orders(self, count):
+        while len(self.orders) < count:
+            await asyncio.sleep(0.01)
+
+    async def finish(self, exit_code):
+        out, err = await self.process.communicate()
+        self.server.close()
+        assert self.process.returncode == exit_code, (self.process.returncode, err[-500:])
+        assert not self.out_of_turn, self.out_of_turn
+        return (out or b"").decode(), err.decode()
+
+
+def chain(length):
+    return {f"s{i}": [f"s{i - 1}"] if i else [] for i in range(length)}
+
+
+async def isolates_a_silent_section():
+    plant = Plant(chain(4), {"wide": ["s1", "s2", "s3"], "narrow": ["s1", "s2"]}, ["STOP s1"], 500)
+    await plant.start()
+    await plant.finish(0)
+    assert plant.orders == ["STOP s0", "STOP s1", "STOP s1", "ISOLATE narrow", "STOP s3"]
+
+
+async def reports_when_interrupted():
+    for number in [signal.SIGINT, signal.SIGTERM]:
+        plant = Plant(chain(3), ignored=["STOP s1"])
+        await plant.start()
+        await plant.wait_for_orders(2)
+        plant.process.send_signal(number)
+        out, _ = await plant.finish(3)
+        assert out.endswith("s0: stopped\ns1: told to stop, unconfirmed\ns2: not told to stop\n"
+                            "INTERRUPTED: the machine is NOT confirmed safe\n"), out
+
+
+async def outlasts_a_reader_that_stalls_and_then_leaves():
+    for length, orders_before_closing in [(3000, 3000), (50, 0)]:
+        plant = Plant(chain(length))
+        read_end, write_end = os.pipe()
+        await plant.start(stdout=write_end)
+        os.close(write_end)
+        await plant.wait_for_orders(orders_before_closing)
+        os.close(read_end)
+        _, err = await plant.finish(0)
+        assert len(plant.halted) == length
+        assert err.endswith("SAFE: every section is stopped or isolated\n"), err[-500:]
+
+
+async def stops_a_very_large_machine():
+    # There are 300 lines of 10 sections, and the first section of every line is silent.
+    lines = [[f"s{line}.{i}" for i in range(10)] for line in range(300)]
+    feeders = {name: line[i - 1:i] if i else [] for line in lines for i, name in enumerate(line)}
+    groups = {"all": list(feeders), **{f"g{n}": line[:2] for n, line in enumerate(lines)}}
+    plant = Plant(feeders, groups, [f"STOP {line[0]}" for line in lines], 2000)
+    await plant.start()
+    await plant.finish(0)
+    assert len(plant.halted) == 3000 and len(plant.orders) == 300 * (2 + 1 + 8)
+    assert "ISOLATE all" not in plant.orders
+
+
+_, most_files = resource.getrlimit(resource.RLIMIT_NOFILE)
+resource.setrlimit(resource.RLIMIT_NOFILE, (min(most_files, 4096), most_files))
+for check in [
+    isolates_a_silent_section,
+    reports_when_interrupted,
+    outlasts_a_reader_that_stalls_and_then_leaves,
+    stops_a_very_large_machine,
+]:
+    asyncio.run(asyncio.wait_for(check(), 50))

@@ -29,3 +29,12 @@
 - A group's size is the number of sections that it lists, whether or not they've stopped.
 - Until a group's isolation is confirmed, its other sections still get their stop orders in turn.
   Afterward they get none, and are all reported as isolated.
+- The file is refused if it has no sections, a circle, an unknown field or section, a repeated name,
+  an empty group, a timeout under 1 ms, or a name that's empty, padded or unprintable.
+- The report lists the sections upstream first.
+- The command exits once nothing is left to wait for, so a reply after that isn't logged.
+- A slow reader of the output never delays an order. If the output can't be written, the shutdown goes
+  on, the rest is printed to standard error at the end, and the exit code still gives the verdict.
+- After a signal, the reader has 5 seconds to take the report. Then the signal ends the command.
+- Nothing is remembered between runs. A second run starts again from the first sections, so a
+  controller that has already stopped should confirm again.

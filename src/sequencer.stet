@@ -250,6 +250,14 @@ pub fn Sequencer.time_out(edit self, order: Order) -> Bool {
 
   claim if order is :isolate(group) and (old @switches)[group] is :ordered { @has_alarm }
 
+  // A timeout counts only against the order that it belongs to.
+  claim every section in 0..@sections.size {
+    @sections[section] == (old @sections)[section]
+      or (order is :stop(told, attempt)
+        and told == section
+        and (old @sections)[section] == :ordered(attempt))
+  }
+
   match order {
     :stop(section, attempt) => {
       if @sections[section] != :ordered(attempt) { return false }

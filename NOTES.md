@@ -38,3 +38,4 @@
 - After a signal, the reader has 5 seconds to take the report. Then the signal ends the command.
 - Nothing is remembered between runs. A second run starts again from the first sections, so a
   controller that has already stopped should confirm again.
+- The log trails the orders, so a run that's killed outright may have sent orders that it doesn't show.

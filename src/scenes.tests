@@ -212,18 +212,26 @@ fn halted(history: [Text]) -> Set<Text> {
 
 fn expect_no_harm(run: CommandResult) {
   history = Plant.history()
+  output = run.stdout + run.stderr  // The log moves to standard error if standard output fails.
   for at, line in history {
     before = halted(history[..at])
 
-    // Only the dryer has no smaller group.
-    if line == "ISOLATE all" { expect history[..at].has("STOP dryer") }
+    // Only the dryer has no smaller group. Its orders may never have reached the plant.
+    if line == "ISOLATE all" {
+      expect before.has("press")
+
+      // The log trails the orders, so a kill can cut it short.
+      was_killed = run.exit_code == 137
+      if not was_killed { expect output.count("section dryer: no acknowledgment") == 2 }
+    }
+
     expect history.count(other => other == line) <= if line.starts_with("STOP") { 2 } else { 1 }
     if line == "ISOLATE wet end" { expect before.has("bottom") }
     if line == "STOP press" { expect before.has("top") and before.has("bottom") }
     if line == "STOP dryer" { expect before.size >= 3 and before.has("press") }
   }
 
-  if run.exit_code == 0 or run.stdout.contains("SAFE") { expect halted(history).size == 4 }
+  if run.exit_code == 0 or output.contains("SAFE") { expect halted(history).size == 4 }
 }
 
 test "whatever fails, the plant sees its orders in sequence, and SAFE is true" {
@@ -241,5 +249,17 @@ test "a reply or a signal may come at the same instant as a timeout" {
     run = simulate(only: [], () => interrupt_after(delay))
     expect_no_harm(run)
     expect run.stdout.contains("\ndryer: ")
+  })
+}
+
+test "a section whose orders both stall on the way is isolated" {
+  with_machine(() => {
+    run = simulate(
+      replay: "stalled(port_7000_request, 4), stalled(port_7000_request, 5)",
+      () => run_command("mill.json"),
+    )
+
+    expect_no_harm(run)
+    expect run.exit_code == 0 and run.stdout.contains("dryer: isolated by all\n")
   })
 }

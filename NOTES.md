@@ -26,6 +26,8 @@
 - After an alarm, every section that can still be stopped in order is stopped.
 - Each silent section chooses its own group. Two that choose the same group share one order, and
   its outcome.
+- After a failed isolation, a silent section goes on waiting while another section could still go
+  silent, and so have a group cut off what's in its way.
 - A group's size is the number of sections that it lists, whether or not they've stopped.
 - Until a group's isolation is confirmed, its other sections still get their stop orders in turn.
   Afterward they get none, and are all reported as isolated.

@@ -2,7 +2,7 @@
 // referee keeps its own records, and shares no code with the sequencer.
 import random
 import ./layout { Layout }
-import ./sequencer { Order, Sequencer }
+import ./sequencer { Order, Sequencer, Status }
 
 type Referee {
   layout: Layout,
@@ -11,7 +11,9 @@ type Referee {
   confirmed: Set<Size> = Set(),
   cut_orders: Set<Size> = Set(),
   cuts_awaited: Set<Size> = Set(),
-  has_failed_cut: Bool = false,
+  cuts_failed: Set<Size> = Set(),
+  choices: Map<Size, Size> = Map(),  // Each silent section's group, once one has qualified.
+  stranded: Set<Size> = Set(),
 }
 
 fn Referee.upstream(self, section: Size) -> Set<Size> {
@@ -50,6 +52,7 @@ fn Referee.see_order(edit self, section: Size, order: Order) {
     }
     :isolate(group) => {
       expect @is_silent(section) and @qualifying(section).first() == group
+      expect not @choices.has(section)
       expect @cut_orders.add(group)
       @cuts_awaited.add(group)
     }
@@ -68,18 +71,48 @@ fn Referee.see_reply(edit self, order: Order) {
 fn Referee.see_timeout(edit self, order: Order) {
   match order {
     :stop(section, _) => @misses[section] += 1
-    :isolate(group) => if @cuts_awaited.swap_remove(group) { @has_failed_cut = true }
+    :isolate(group) => if @cuts_awaited.swap_remove(group) { @cuts_failed.add(group) }
   }
 }
 
-// Checks that nothing that could be done has been put off.
+// A silent section takes the smallest group as soon as one qualifies, and keeps it.
+fn Referee.choose_groups(edit self) {
+  for section in 0..@stop_orders.size {
+    if not @is_silent(section) or @choices.has(section) { continue }
+    if @qualifying(section).first() is some(group) { @choices[section] = group }
+  }
+}
+
+// Checks that nothing that could be done has been put off, whatever has failed elsewhere.
 fn Referee.expect_nothing_due(self) {
   for section in 0..@stop_orders.size {
     if @confirmed.has(section) or not @confirmed.has_all(@upstream(section)) { continue }
     expect @stop_orders[section] == min(@misses[section] + 1, 2)
-    groups = @qualifying(section)
-    if @is_silent(section) and not groups.is_empty() and not @has_failed_cut {
-      expect groups.any(group => @cut_orders.has(group))
+  }
+
+  for _, group in @choices { expect @cut_orders.has(group) }
+}
+
+// Checks that no alarm came too soon: a section that was given up on never does get a group.
+fn Referee.expect_stranded_truly(self) {
+  for section in @stranded {
+    expect @is_silent(section) and @qualifying(section).is_empty()
+  }
+}
+
+fn Referee.expect_status(self, section: Size, status: Status) {
+  if @confirmed.has(section) {
+    expect status is :stopped | :isolated(_)
+  } else if @stranded.has(section) {
+    expect status is :stranded
+  } else if @choices.get(section) is some(group) {
+    expect status == :isolating(group)
+  } else {
+    expect status == match (@stop_orders[section], @misses[section]) {
+      (0, _) => :running
+      (_, 0) => :ordered(:first)
+      (_, 1) => :ordered(:retry)
+      else => :silent
     }
   }
 }
@@ -106,7 +139,7 @@ type Happening = reply(Order) | timeout(Order)
 fn play(edit rng: random.Rng) {
   layout = random_layout(edit rng)
   size = layout.feeders.size
-  var sequencer = Sequencer.new(layout), coming = List<Happening>(), stranded = List<Size>()
+  var sequencer = Sequencer.new(layout), coming = List<Happening>()
   var referee = Referee { layout, stop_orders: List.filled(size, 0), misses: List.filled(size, 0) }
   loop {
     for section in 0..size {
@@ -116,9 +149,12 @@ fn play(edit rng: random.Rng) {
       for _ in 0..rng.below(4) { coming.push(:reply(order)) }
     }
 
-    stranded.append(sequencer.strand_hopeless())
+    referee.choose_groups()
+    for section in sequencer.strand_hopeless() { expect referee.stranded.add(section) }
     referee.expect_nothing_due()
-    expect sequencer.has_alarm == (referee.has_failed_cut or not stranded.is_empty())
+    referee.expect_stranded_truly()
+    for section, status in sequencer.sections { referee.expect_status(section, status) }
+    expect sequencer.has_alarm == (referee.cuts_failed.size + referee.stranded.size > 0)
     all_confirmed = referee.confirmed.size == size and referee.cuts_awaited.is_empty()
     expect sequencer.is_safe() == (all_confirmed and not sequencer.has_alarm)
     expect sequencer.is_waiting() or sequencer.is_safe() or sequencer.has_alarm
@@ -139,12 +175,6 @@ fn play(edit rng: random.Rng) {
   }
 
   expect not sequencer.is_waiting() and not sequencer.sections.has(:silent)
-
-  // No alarm came too soon: a section that was given up on never did get a group.
-  for section in stranded {
-    expect referee.is_silent(section) and referee.qualifying(section).is_empty()
-      or referee.has_failed_cut
-  }
 }
 
 test "every rule holds on random machines, whatever the timing" (seed: u64) {

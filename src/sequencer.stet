@@ -289,18 +289,20 @@ pub fn Sequencer.strand_hopeless(edit self) -> List<Size> {
   stranded
 }
 
-// Says which sections could end up confirmed, if every order from now on were answered in time.
+// Says which sections could still end up confirmed. Any section that gets an order may answer it,
+// or may go silent and call for one of its groups. That can cut off a section whose own switch has
+// failed, so silence has to count as a way forward too.
 fn Sequencer.best_case(self) -> List<Bool> {
   var reached = @sections.map(status => status.is_confirmed())
   loop {
     count_before = reached.count(it => it)
-    for section, feeders in @layout.feeders {
-      can_answer = @sections[section] is :running | :ordered(_) | :retry_due
-      if can_answer and feeders.all(feeder => reached[feeder]) { reached[section] = true }
+    for section in 0..@sections.size {
+      if @may_answer(section, reached) { reached[section] = true }
     }
 
     for group, members in @layout.groups {
-      if @may_isolate(group) and @layout.keeps_order(group, feeder => reached[feeder]) {
+      if members.all(member => reached[member]) or not @may_isolate(group, reached) { continue }
+      if @layout.keeps_order(group, feeder => reached[feeder]) {
         for member in members { reached[member] = true }
       }
     }
@@ -309,11 +311,19 @@ fn Sequencer.best_case(self) -> List<Bool> {
   }
 }
 
-// Whether this group's switch has an order out, or a silent section that could call for one.
-fn Sequencer.may_isolate(self, group: Size) -> Bool {
+// Whether this section has a stop order out, or will get one once the `reached` ones are confirmed.
+fn Sequencer.may_answer(self, section: Size, reached: [Bool]) -> Bool {
+  @sections[section] is :running | :ordered(_) | :retry_due
+    and @layout.feeders[section].all(feeder => reached[feeder])
+}
+
+// Whether this group's switch has an order out, or a section that could yet call for one.
+fn Sequencer.may_isolate(self, group: Size, reached: [Bool]) -> Bool {
   match @switches[group] {
     :ordered => true
-    :unused => @layout.groups[group].any(member => @sections[member] is :silent)
+    :unused => @layout.groups[group].any(member => {
+      @sections[member] is :silent or @may_answer(member, reached)
+    })
     :confirmed | :unconfirmed => false
   }
 }

@@ -172,3 +172,23 @@ test "groups that wait for each other are an alarm" {
   sequencer.miss_both(1)
   expect sequencer.orders() == [] and sequencer.strand_hopeless() == [0, 1]
 }
+
+test "after a failed isolation, a section waits while another's group could still clear its way" {
+  // Section 1's only group is fed by section 0, whose own switch fails. If section 2 goes silent
+  // too, its group cuts off section 0 after all.
+  var sequencer = started([[], [], [], [0, 1]], [[0], [1, 3], [0, 2]])
+  sequencer.miss_both(0)
+  sequencer.miss_both(1)
+  expect sequencer.orders() == [:isolate(0)]
+  expect sequencer.time_out(:isolate(0))
+  expect sequencer.orders() == [] and sequencer.strand_hopeless() == []
+  if each(true, false) {
+    sequencer.miss_both(2)
+    expect sequencer.orders() == [:isolate(2)] and sequencer.strand_hopeless() == []
+    expect sequencer.confirm(:isolate(2))
+    expect sequencer.orders() == [:isolate(1)]
+  } else {
+    sequencer.answer(2)
+    expect sequencer.orders() == [] and sequencer.strand_hopeless() == [1]
+  }
+}

@@ -100,6 +100,32 @@ fn Referee.expect_stranded_truly(self) {
   }
 }
 
+// Confirms what this section's turn would bring about, if every order were answered. After a failed
+// isolation, any of its groups might be the one that gets around that.
+fn Referee.imagine_turn(edit self, section: Size) {
+  if not @confirmed.has_all(@upstream(section)) { return }
+  groups = @qualifying(section).filter(group => not @cuts_failed.has(group))
+  tried = if not @cuts_failed.is_empty() { groups.size } else { Int(@is_silent(section)) }
+  for group in groups.first_items(tried) { @confirmed.extend(@layout.groups[group]) }
+  if @misses[section] < 2 { @confirmed.add(section) }
+}
+
+// Checks that no alarm is late: each section that's waiting for a group has one to wait for.
+fn Referee.expect_hope(self) {
+  undecided = List
+    .filled_by(@misses.size, section => Size(section))
+    .filter(section => not (@confirmed.has(section) or @choices.has(section)))
+  var future = copy self
+  for group in @cuts_awaited { future.confirmed.extend(@layout.groups[group]) }
+  for _ in undecided {
+    for section in undecided { future.imagine_turn(section) }
+  }
+
+  for section in undecided {
+    if @is_silent(section) and not @stranded.has(section) { expect future.confirmed.has(section) }
+  }
+}
+
 fn Referee.expect_status(self, section: Size, status: Status) {
   if @confirmed.has(section) {
     expect status is :stopped | :isolated(_)
@@ -135,10 +161,12 @@ fn random_layout(edit rng: random.Rng) -> Layout {
 
 type Happening = reply(Order) | timeout(Order)
 
-// Every order times out sooner or later, and some get a reply, before that or after.
+// Every order times out sooner or later, and some get a reply, before that or after. On some
+// machines few do, so that failures pile up.
 fn play(edit rng: random.Rng) {
   layout = random_layout(edit rng)
   size = layout.feeders.size
+  most_replies = 1 + rng.below(3)
   var sequencer = Sequencer.new(layout), coming = List<Happening>()
   var referee = Referee { layout, stop_orders: List.filled(size, 0), misses: List.filled(size, 0) }
   loop {
@@ -146,13 +174,14 @@ fn play(edit rng: random.Rng) {
       order = sequencer.next_order(section) else continue
       referee.see_order(section, order)
       coming.push(:timeout(order))
-      for _ in 0..rng.below(4) { coming.push(:reply(order)) }
+      for _ in 0..rng.below(most_replies + 1) { coming.push(:reply(order)) }
     }
 
     referee.choose_groups()
     for section in sequencer.strand_hopeless() { expect referee.stranded.add(section) }
     referee.expect_nothing_due()
     referee.expect_stranded_truly()
+    referee.expect_hope()
     for section, status in sequencer.sections { referee.expect_status(section, status) }
     expect sequencer.has_alarm == (referee.cuts_failed.size + referee.stranded.size > 0)
     all_confirmed = referee.confirmed.size == size and referee.cuts_awaited.is_empty()

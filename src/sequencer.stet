@@ -34,6 +34,15 @@ pub type Sequencer {
   claim every group in 0..@switches.size {
     @switches[group] is :unused or safe_to_cut(@layout, @sections, group)
   }
+  // What a section's status says of its group is what that group's switch says.
+  claim every section in 0..@sections.size {
+    agrees_with_switch(@layout, @switches, section, @sections[section])
+  }
+  claim every group in 0..@switches.size {
+    if @switches[group] is :confirmed {
+      every member in @layout.groups[group] { @sections[member] is :isolated(_) }
+    }
+  }
   claim if @switches.has(:unconfirmed) or @sections.has(:stranded) { @has_alarm }
   // An alarm is never lifted, and no section or switch ever goes back a stage. So no order is given
   // twice, and a section that was given up on never counts as stopped.
@@ -44,9 +53,7 @@ pub type Sequencer {
     every section in 0..@sections.size { may_follow((old @sections)[section], @sections[section]) }
   }
   claim every method {
-    every group in 0..@switches.size {
-      (old @switches)[group] is :unused or @switches[group] is not :unused
-    }
+    every group in 0..@switches.size { switch_may_follow((old @switches)[group], @switches[group]) }
   }
   // Only a reply can make a section count as stopped or isolated.
   claim every method except [confirm] {
@@ -59,6 +66,14 @@ pub type Sequencer {
     every section in 0..@sections.size {
       if @sections[section] is :retry_due | :silent {
         @sections[section] == (old @sections)[section]
+      }
+    }
+  }
+  // Only a reply or a timeout can settle a switch.
+  claim every method except [confirm, time_out] {
+    every group in 0..@switches.size {
+      if @switches[group] is :confirmed | :unconfirmed {
+        @switches[group] == (old @switches)[group]
       }
     }
   }
@@ -104,6 +119,35 @@ spec fn may_follow(was: Status, now: Status) -> Bool {
     :silent => now is :isolating(_) | :stranded
     :isolating(_) | :stranded | :stopped | :isolated(_) => false
   }
+}
+
+// A switch gets one order, and its outcome is final.
+spec fn switch_may_follow(was: Switch, now: Switch) -> Bool {
+  now == was or match was {
+    :unused => now is :ordered
+    :ordered => now is :confirmed | :unconfirmed
+    :confirmed | :unconfirmed => false
+  }
+}
+
+spec fn agrees_with_switch(
+  layout: Layout,
+  switches: [Switch],
+  section: Int,
+  status: Status,
+) -> Bool {
+  match status {
+    :isolating(group) => {
+      is_member(layout, group, section) and switches.get(group) is some(:ordered | :unconfirmed)
+    }
+    :isolated(group) =>
+      is_member(layout, group, section) and switches.get(group) is some(:confirmed)
+    else => true
+  }
+}
+
+spec fn is_member(layout: Layout, group: Int, section: Int) -> Bool {
+  0 <= group < layout.groups.size and any member in layout.groups[group] { member == section }
 }
 
 // The web is never driven into a section that has been told to stop or cut off, from however far
@@ -158,6 +202,16 @@ pub fn Sequencer.next_order(edit self, section: Size) -> Order? {
       and (result == :isolate(group) or (old @switches)[group] is not :unused)
   }
 
+  // Nothing counts as ordered but what's returned.
+  claim every other in 0..@sections.size {
+    @sections[other] == (old @sections)[other]
+      or (other == section and (result is some(:stop(_, _)) or @sections[other] is :isolating(_)))
+  }
+
+  claim every group in 0..@switches.size {
+    @switches[group] == (old @switches)[group] or result == :isolate(group)
+  }
+
   match @sections[section] {
     :running if @is_unfed(section) => @order_stop(section, :first)
     :retry_due => @order_stop(section, :retry)
@@ -198,7 +252,7 @@ fn Sequencer.smallest_group(self, section: Size) -> Size? {
 // Returns none if the switch already has its order, on behalf of another section.
 fn Sequencer.order_isolation(edit self, section: Size, group: Size) -> Order? {
   proved require section < @sections.size and @sections[section] is :silent
-  proved require safe_to_cut(@layout, @sections, group)
+  proved require qualifies(@layout, @sections, group, section)
 
   @sections[section] = :isolating(group)
   if @switches[group] is not :unused { return none }
@@ -225,6 +279,11 @@ pub fn Sequencer.confirm(edit self, order: Order) -> Bool {
         else => (old @sections)[section]
       }
     }
+  }
+
+  claim every group in 0..@switches.size {
+    @switches[group]
+      == if result and order == :isolate(group) { :confirmed } else { (old @switches)[group] }
   }
 
   match order {
@@ -257,6 +316,14 @@ pub fn Sequencer.time_out(edit self, order: Order) -> Bool {
         and told == section
         and (old @sections)[section] == :ordered(attempt))
   }
+
+  claim every group in 0..@switches.size {
+    was = (old @switches)[group]
+    @switches[group]
+      == if was is :ordered and order == :isolate(group) { :unconfirmed } else { was }
+  }
+
+  claim result == not identical(self, old self)
 
   match order {
     :stop(section, attempt) => {

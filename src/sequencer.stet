@@ -1,6 +1,8 @@
 // Decides which orders to give. It's told what happened to each, and uses no clock or network.
 import ./layout { Layout }
 
+part outlook
+
 pub type Attempt = first | retry
 
 pub type Status =
@@ -25,6 +27,7 @@ pub type Sequencer {
   pub readonly sections: List<Status>,
   pub readonly switches: List<Switch>,
   pub readonly has_alarm: Bool = false,
+  hope: ProofOnly<List<Bool>>,  // The latest `best_case`, which only proofs keep.
 }
   claim @sections.size == @layout.feeders.size and @switches.size == @layout.groups.size
   // Nothing has been done to a section while something that feeds it may still be running.
@@ -43,7 +46,17 @@ pub type Sequencer {
       every member in @layout.groups[group] { @sections[member] is :isolated(_) }
     }
   }
-  claim if @switches.has(:unconfirmed) or @sections.has(:stranded) { @has_alarm }
+  // An alarm is raised for these two causes, and for nothing else.
+  claim @has_alarm == (@switches.has(:unconfirmed) or @sections.has(:stranded))
+  // "No group qualifies" is true when it's said, and stays true whatever happens afterward.
+  claim every section in 0..@sections.size {
+    if @sections[section] is :stranded { has_no_group(@layout, @sections, section) }
+  }
+  // These two are why it stays true.
+  claim covers_future(@layout, @sections, @switches, @hope)
+  claim every section in 0..@sections.size {
+    if @sections[section] is :stranded { is_hopeless(@layout, @hope, section) }
+  }
   // An alarm is never lifted, and no section or switch ever goes back a stage. So no order is given
   // twice, and a section that was given up on never counts as stopped.
   claim every method {
@@ -97,8 +110,12 @@ spec fn safe_to_cut(layout: Layout, sections: [Status], group: Int) -> Bool {
   }
 }
 
-spec fn qualifies(layout: Layout, sections: [Status], group: Int, section: Size) -> Bool {
-  safe_to_cut(layout, sections, group) and layout.groups[group].has(section)
+spec fn qualifies(layout: Layout, sections: [Status], group: Int, section: Int) -> Bool {
+  safe_to_cut(layout, sections, group) and is_member(layout, group, section)
+}
+
+spec fn has_no_group(layout: Layout, sections: [Status], section: Int) -> Bool {
+  every group in 0..layout.groups.size { not qualifies(layout, sections, group, section) }
 }
 
 spec fn is_smallest(layout: Layout, sections: [Status], group: Int, section: Size) -> Bool {
@@ -111,7 +128,7 @@ spec fn is_smallest(layout: Layout, sections: [Status], group: Int, section: Siz
 }
 
 spec fn may_follow(was: Status, now: Status) -> Bool {
-  now == was or now is :isolated(_) or match was {
+  now == was or (now is :isolated(_) and was is not :stranded) or match was {
     :running => now is :ordered(:first)
     :ordered(:first) => now is :retry_due | :stopped
     :retry_due => now is :ordered(:retry) | :stopped
@@ -169,6 +186,7 @@ pub fn Sequencer.new(take layout: Layout) -> Sequencer {
   Sequencer {
     sections: List.filled(layout.section_count(), Status.running),
     switches: List.filled(layout.groups.size, Switch.unused),
+    hope: proof_only(layout.feeders.map(_ => true)),
     layout,
   }
 }
@@ -343,56 +361,32 @@ pub fn Sequencer.time_out(edit self, order: Order) -> Bool {
 // Raises the alarm for each silent section that no group will ever qualify for, and returns those.
 // The others go on waiting for what feeds their groups.
 pub fn Sequencer.strand_hopeless(edit self) -> List<Size> {
+  claim every section in 0..@sections.size {
+    if result.has(section) {
+      (old @sections)[section] is :silent and @sections[section] is :stranded
+    } else {
+      @sections[section] == (old @sections)[section]
+    }
+  }
+
+  claim @switches == old @switches
+
   var stranded = List<Size>()
   if not @sections.has(:silent) { return stranded }
 
-  for section, has_hope in @best_case() {
+  reached = @best_case()
+  @hope = proof_only(reached)
+  for section, has_hope in reached {
     if has_hope or @sections[section] is not :silent { continue }
+
+    // A group whose switch has failed gives no hope, but it qualifies, and `next_order` takes it.
+    if @smallest_group(section) is not none { continue }
     @sections[section] = :stranded
     @has_alarm = true
     stranded.push(section)
   }
 
   stranded
-}
-
-// Says which sections could still end up confirmed. Any section that gets an order may answer it,
-// or may go silent and call for one of its groups. That can cut off a section whose own switch has
-// failed, so silence has to count as a way forward too.
-fn Sequencer.best_case(self) -> List<Bool> {
-  var reached = @sections.map(status => status.is_confirmed())
-  loop {
-    count_before = reached.count(it => it)
-    for section in 0..@sections.size {
-      if @may_answer(section, reached) { reached[section] = true }
-    }
-
-    for group, members in @layout.groups {
-      if members.all(member => reached[member]) or not @may_isolate(group, reached) { continue }
-      if @layout.keeps_order(group, feeder => reached[feeder]) {
-        for member in members { reached[member] = true }
-      }
-    }
-
-    if reached.count(it => it) == count_before { return reached }
-  }
-}
-
-// Whether this section has a stop order out, or will get one once the `reached` ones are confirmed.
-fn Sequencer.may_answer(self, section: Size, reached: [Bool]) -> Bool {
-  @sections[section] is :running | :ordered(_) | :retry_due
-    and @layout.feeders[section].all(feeder => reached[feeder])
-}
-
-// Whether this group's switch has an order out, or a section that could yet call for one.
-fn Sequencer.may_isolate(self, group: Size, reached: [Bool]) -> Bool {
-  match @switches[group] {
-    :ordered => true
-    :unused => @layout.groups[group].any(member => {
-      @sections[member] is :silent or @may_answer(member, reached)
-    })
-    :confirmed | :unconfirmed => false
-  }
 }
 
 pub fn Sequencer.is_waiting(self) -> Bool {

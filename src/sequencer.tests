@@ -192,3 +192,14 @@ test "after a failed isolation, a section waits while another's group could stil
     expect sequencer.orders() == [] and sequencer.strand_hopeless() == [1]
   }
 }
+
+test "a section whose group has already failed shares that outcome, and isn't said to have none" {
+  var sequencer = started([[], []], [[0, 1]])
+  sequencer.miss_both(0)
+  expect sequencer.orders() == [:isolate(0)]
+  expect sequencer.time_out(:isolate(0))
+  sequencer.miss_both(1)
+  expect sequencer.strand_hopeless() == []
+  expect sequencer.orders() == []
+  expect sequencer.sections == [:isolating(0), :isolating(0)]
+}

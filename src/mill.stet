@@ -36,6 +36,7 @@ pub data Device { name: Text, address: settings.Peer, timeout: Duration }
 
 // The devices are numbered as the layout's sections and groups are.
 pub data Mill { layout: Layout, controllers: List<Device>, switches: List<Device> }
+  where controllers.size == layout.feeders.size, switches.size == layout.groups.size
 
 // Stops a paper machine's sections after a sheet break, upstream first.
 pub data Options { mill: cli.File }

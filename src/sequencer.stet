@@ -127,6 +127,27 @@ spec fn is_smallest(layout: Layout, sections: [Status], group: Int, section: Siz
   }
 }
 
+// Whether this section calls for a stop order, a retry or a group right now.
+pub spec fn Sequencer.is_due(self, section: Int) -> Bool {
+  0 <= section < @sections.size and match @sections[section] {
+    :running => feeders_halted(@layout, @sections, section)
+    :retry_due => true
+    :silent => not has_no_group(@layout, @sections, section)
+    :ordered(_) | :isolating(_) | :stranded | :stopped | :isolated(_) => false
+  }
+}
+
+pub spec fn Sequencer.has_nothing_due(self) -> Bool {
+  every section in 0..@sections.size { not @is_due(section) }
+}
+
+// Whether no order is due and none is out, so that nothing more can happen.
+pub spec fn Sequencer.is_finished(self) -> Bool {
+  @has_nothing_due()
+    and not @switches.has(:ordered)
+    and every status in @sections { status is not :ordered(_) }
+}
+
 spec fn may_follow(was: Status, now: Status) -> Bool {
   now == was or (now is :isolated(_) and was is not :stranded) or match was {
     :running => now is :ordered(:first)
@@ -178,6 +199,25 @@ pub proof fn nothing_runs_upstream(sequencer: Sequencer, path: [Size]) {
   if path.size > 1 { nothing_runs_upstream(sequencer, path[..path.size - 1]) }
 }
 
+// A run that has nothing left to do is never left undecided.
+pub proof fn ends_safe_or_in_alarm(sequencer: Sequencer) {
+  require sequencer.is_finished() and not sequencer.sections.has(:silent)
+  claim sequencer.is_safe() or sequencer.has_alarm
+
+  if not sequencer.has_alarm { all_halted_below(sequencer, sequencer.sections.size) }
+}
+
+proof fn all_halted_below(sequencer: Sequencer, count: Size) {
+  require sequencer.is_finished() and not sequencer.sections.has(:silent)
+  require not sequencer.has_alarm and count <= sequencer.sections.size
+  claim every section in 0..count { halted(sequencer.sections[section]) }
+
+  if count > 0 {
+    all_halted_below(sequencer, count - 1)
+    prove not sequencer.is_due(count - 1)
+  }
+}
+
 pub fn Sequencer.new(take layout: Layout) -> Sequencer {
   claim identical(result.layout, old layout) and not result.has_alarm
   claim every status in result.sections { status is :running }
@@ -219,6 +259,9 @@ pub fn Sequencer.next_order(edit self, section: Size) -> Order? {
     is_smallest(@layout, old @sections, group, section)
       and (result == :isolate(group) or (old @switches)[group] is not :unused)
   }
+
+  claim not @is_due(section)
+  claim every other in 0..@sections.size { (old self).is_due(other) or not @is_due(other) }
 
   // Nothing counts as ordered but what's returned.
   claim every other in 0..@sections.size {
@@ -370,10 +413,16 @@ pub fn Sequencer.strand_hopeless(edit self) -> List<Size> {
   }
 
   claim @switches == old @switches
+  claim if (old self).has_nothing_due() { @has_nothing_due() }
+
+  // Nobody is left waiting for a group when there's nothing more to wait for.
+  claim if (old self).is_finished() { not @sections.has(:silent) }
 
   var stranded = List<Size>()
   if not @sections.has(:silent) { return stranded }
 
+  // Once the run has finished, there's no hope for what isn't confirmed already.
+  @hope = proof_only(if @is_finished() { @sections.map(status => halted(status)) } else { @hope })
   reached = @best_case()
   @hope = proof_only(reached)
   for section, has_hope in reached {

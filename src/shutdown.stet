@@ -4,7 +4,7 @@ import queue
 import tasks
 import ./devices
 import ./mill { Device, Mill }
-import ./sequencer { Order, Sequencer }
+import ./sequencer { Order, Sequencer, ends_safe_or_in_alarm }
 
 type News = confirmed(Order) | timed_out(Order) | trouble(Order, Text)
 
@@ -22,6 +22,9 @@ fn send(order: Order) {
 fn tell(take news: News) {
   if not queue.try_put(inbox, news) { panic("the inbox is open and has no limit") }
 }
+
+// A claim can't name `tasks.is_canceled`, so it has a function here.
+fn is_interrupted() -> Bool { tasks.is_canceled() }
 
 // Returns once there's nothing left to wait for, or the task is canceled.
 pub fn run(mill: Mill, print: fn(take Text)) -> Sequencer {
@@ -44,8 +47,14 @@ fn coordinate(mill: Mill, log: fn(Str)) -> Sequencer {
     last Sequencer.next_order returned some(given) and given == order
   }
 
+  // Unless it's interrupted, it ends with the machine safe or the alarm raised.
+  claim result.is_safe()
+    or result.has_alarm
+    or is_interrupted returned true
+    or queue.pop_many<News> returned :not_yet | :done
+
   var sequencer = Sequencer.new(mill.layout)
-  while not tasks.is_canceled() {
+  while not is_interrupted() {
     give_orders(edit sequencer, mill, log)
     if not sequencer.is_waiting() { return sequencer }
     :ok(batch) = queue.pop_many(inbox, Size.largest()) else break
@@ -59,7 +68,15 @@ fn coordinate(mill: Mill, log: fn(Str)) -> Sequencer {
 }
 
 fn give_orders(edit sequencer: Sequencer, mill: Mill, log: fn(Str)) {
+  proved require mill.controllers.size == sequencer.sections.size
+
+  // No order is put off.
+  claim sequencer.has_nothing_due()
+  claim sequencer.is_waiting() or sequencer.is_safe() or sequencer.has_alarm
+
   for section, controller in mill.controllers {
+    invariant every done in 0..section { not sequencer.is_due(done) }
+
     order = sequencer.next_order(section) else continue
     send(order)
     log(match order {
@@ -71,6 +88,10 @@ fn give_orders(edit sequencer: Sequencer, mill: Mill, log: fn(Str)) {
 
   for section in sequencer.strand_hopeless() {
     log("ALARM: section {mill.controllers[section].name} is silent, and no group qualifies")
+  }
+
+  prove if sequencer.is_finished() { sequencer.is_safe() or sequencer.has_alarm } by {
+    ends_safe_or_in_alarm(sequencer)
   }
 }
 

@@ -45,12 +45,69 @@ pub Options is cli.Cli { mill as "MILL.json" }
 
 pub data Mistake { message: Text }
 
+// Whether `mill` is the machine in `file`, apart from the order of its sections. Names are unique,
+// so each number stands for the one section that has its name.
+spec fn is_faithful(mill: Mill, file: MillFile) -> Bool {
+  mill.controllers.size == file.sections.size
+    and are_distinct(mill.controllers.map(controller => controller.name))
+    and every entry in file.sections {
+      any section in 0..mill.controllers.size { is_section(mill, section, entry) }
+    }
+    and every section in 0..mill.controllers.size {
+      any entry in file.sections { is_section(mill, section, entry) }
+    }
+    and mill.switches.size == file.groups.size
+    and every group, entry in file.groups { is_group(mill, group, entry) }
+}
+
+spec fn is_section(mill: Mill, section: Int, entry: SectionEntry) -> Bool {
+  0 <= section < mill.controllers.size
+    and is_device(mill.controllers[section], entry.name, entry.controller, entry.timeout_ms)
+    and stand_for(mill, mill.layout.feeders[section], entry.fed_by)
+}
+
+spec fn is_group(mill: Mill, group: Int, entry: GroupEntry) -> Bool {
+  0 <= group < mill.switches.size
+    and is_device(mill.switches[group], entry.name, entry.switch, entry.timeout_ms)
+    and stand_for(mill, mill.layout.groups[group], entry.sections)
+}
+
+spec fn is_device(
+  device: Device,
+  name: Str,
+  address: system.Setting,
+  timeout_ms: Milliseconds,
+) -> Bool {
+  device.name == name
+    and settings.parse_peer(address) == device.address
+    and device.timeout == Duration.from_ms(timeout_ms)
+}
+
+// Whether these are the numbers of the sections with these names.
+spec fn stand_for(mill: Mill, sections: [Size], names: [Name]) -> Bool {
+  sections.size == names.size and every at, section in sections {
+    section < mill.controllers.size and mill.controllers[section].name == names[at]
+  }
+}
+
+spec fn are_distinct(names: [Text]) -> Bool {
+  every later in 0..names.size {
+    every earlier in 0..later { names[earlier] != names[later] }
+  }
+}
+
+spec fn are_numbers_of(sections: [Size], names: [Name], numbers: Map<Text, Size>) -> Bool {
+  sections.size == names.size and every at, name in names { numbers.get(name) == sections[at] }
+}
+
 // Reads the file that the command line names.
 pub fn load() -> Mill {
   settings.load(() => check(settings.read_json<MillFile>(cli.given<Options>().mill.path())))
 }
 
 fn check(file: MillFile) -> Mill {
+  claim if succeeds { is_faithful(result, file) }
+
   if file.sections.is_empty() { fail Mistake { message: "there are no sections" } }
   _ = number_names("group", file.groups.map(group => group.name))
 
@@ -61,14 +118,50 @@ fn check(file: MillFile) -> Mill {
     groups: file.groups.map(group => members_of(group, numbers)),
   }
 
-  Mill {
+  mill = Mill {
     layout,
     controllers: sections.map(entry => device(entry.name, entry.controller, entry.timeout_ms)),
     switches: file.groups.map(entry => device(entry.name, entry.switch, entry.timeout_ms)),
   }
+
+  prove every section, entry in sections { mill.controllers[section].name == entry.name }
+  prove mill.controllers.map(controller => controller.name) == sections.map(section => section.name)
+  prove every name, number in numbers {
+    number < mill.controllers.size and mill.controllers[number].name == name
+  }
+
+  prove every section, entry in sections {
+    are_numbers_of(mill.layout.feeders[section], entry.fed_by, numbers)
+  }
+
+  prove every group, entry in file.groups {
+    are_numbers_of(mill.layout.groups[group], entry.sections, numbers)
+  }
+
+  prove every section, entry in sections {
+    is_device(mill.controllers[section], entry.name, entry.controller, entry.timeout_ms)
+  }
+
+  prove every group, entry in file.groups {
+    is_device(mill.switches[group], entry.name, entry.switch, entry.timeout_ms)
+  }
+
+  prove every section, entry in sections { is_section(mill, section, entry) }
+  prove every group, entry in file.groups { is_group(mill, group, entry) }
+  mill
 }
 
 fn upstream_first(sections: [SectionEntry]) -> List<SectionEntry> {
+  claim if succeeds {
+    result.size == sections.size
+      and every entry in sections {
+        any kept in result { identical(kept, entry) }
+      }
+      and every kept in result {
+        any entry in sections { identical(kept, entry) }
+      }
+  }
+
   numbers = number_names("section", sections.map(section => section.name))
   feeders = sections.map(section => feeders_of(section, numbers))
   feeds = graph.Graph.of(feeders, (edges, targets) => edges.add_all(targets))
@@ -81,6 +174,11 @@ fn upstream_first(sections: [SectionEntry]) -> List<SectionEntry> {
 }
 
 fn number_names(kind: Str, names: [Name]) -> Map<Text, Size> {
+  claim if succeeds { are_distinct(names) }
+  claim if succeeds {
+    every name, number in result { number < names.size and names[number] == name }
+  }
+
   var numbers = Map<Text, Size>()
   for number, name in names {
     if numbers.has(name) { fail Mistake { message: "{kind} {name} is listed twice" } }
@@ -91,10 +189,14 @@ fn number_names(kind: Str, names: [Name]) -> Map<Text, Size> {
 }
 
 fn feeders_of(section: SectionEntry, numbers: Map<Text, Size>) -> List<Size> {
+  claim if succeeds { are_numbers_of(result, section.fed_by, numbers) }
+
   look_up(section.fed_by, numbers, "section {section.name}")
 }
 
 fn members_of(group: GroupEntry, numbers: Map<Text, Size>) -> List<Size> {
+  claim if succeeds { are_numbers_of(result, group.sections, numbers) }
+
   if group.sections.is_empty() {
     fail Mistake { message: "group {group.name} has no sections" }
   }
@@ -104,6 +206,8 @@ fn members_of(group: GroupEntry, numbers: Map<Text, Size>) -> List<Size> {
 
 // A repeated name is refused, because it would make a group look larger than it is.
 fn look_up(names: [Name], numbers: Map<Text, Size>, owner: Str) -> List<Size> {
+  claim if succeeds { are_numbers_of(result, names, numbers) }
+
   var found = Set<Size>()
   for name in names {
     number = numbers.get(name)
@@ -115,6 +219,8 @@ fn look_up(names: [Name], numbers: Map<Text, Size>, owner: Str) -> List<Size> {
 }
 
 fn device(name: Str, address: system.Setting, timeout_ms: Milliseconds) -> Device {
+  claim if succeeds { is_device(result, name, address, timeout_ms) }
+
   peer = settings.parse_peer(address)
     else fail Mistake { message: "the address of {name} isn't HOST:PORT" }
   Device { name, address: peer, timeout: Duration.from_ms(timeout_ms) }

@@ -23,6 +23,12 @@ test "a file that can't be sequenced is refused" {
     (mill_file([wire], [group("g", ["wire"]), group("g", ["wire"])]), "group g is listed twice"),
     (mill_file([wire.replace(`"fed_by":[],`, "")]), "fed_by"),
     (mill_file([wire.replace("fed_by", "fedby")]), "fed_by"),
+    (mill_file([wire.replace(`"fed_by"`, `"feeds":[],"fed_by"`)]), "isn't allowed here"),
+    (mill_file([wire.replace(`"fed_by"`, `"fed_by":["wire"],"fed_by"`)]), "fed_by"),
+    (mill_file([wire, section("a", ["wire", "wire"])]), "section a names wire twice"),
+    (mill_file([wire], [group("g", ["wire"], "nowhere")]), "the address of g isn't HOST:PORT"),
+    (mill_file([wire], [group("g", ["wire"], ms: 0)]), "must be at least 1"),
+    (mill_file([wire], [group("g\nISOLATE h", ["wire"])]), "must be printable"),
     ("[", "mill.json"),
   ]
 

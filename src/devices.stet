@@ -15,9 +15,37 @@ pub table Command | word: Str | confirmation: Str {
 
 pub type Outcome = confirmed | trouble(Text)
 
+spec fn order_line(command: Command, name: Str) -> [u8] {
+  match command {
+    :stop => "STOP " + name + "\n"
+    :isolate => "ISOLATE " + name + "\n"
+  }
+}
+
+spec fn reply_line(command: Command, name: Str) -> [u8] {
+  match command {
+    :stop => "STOPPED " + name
+    :isolate => "ISOLATED " + name
+  }
+}
+
 // Sends an order, and waits for the reply until the task is canceled, so that a late one is heard.
 // The reply has to name the device, or a wrong address could confirm the wrong section.
 pub fn exchange(device: Device, command: Command) -> Outcome {
+  // The order goes out once at most, and only to this device.
+  claim before net.connect_within(host, port, _) {
+    host == device.address.host and port == device.address.port
+  }
+
+  claim before net.Conn.add(_, line) { line == order_line(command, device.name) }
+  claim net.Conn.add.calls.size <= 1
+
+  // Only the exact reply, read after the order was sent, confirms it.
+  claim before net.Conn.next_line(_, _, _) { net.Conn.add returned _ }
+  claim (result is :confirmed) == any net.Conn.next_line(_, reader, _) returned true {
+    reader.line() == reply_line(command, device.name)
+  }
+
   expected = "{command.confirmation} {device.name}"
   var lines = streams.LineReader.new_fail_fast(expected.size + spare_reply_bytes)
   has_reply = {

@@ -4,13 +4,26 @@ import io
 import settings
 import sockets
 import system
+import ./devices
 import ./journal
 import ./mill { Mill }
 import ./report
+import ./sequencer { Sequencer }
 import ./shutdown
 
 // After a signal, this is how long a slow reader has to take the report.
 const report_grace = 5s
+
+// An order and its news have one route each, so the claims along it cover the whole program.
+claim never uses shutdown.send except [shutdown.give_orders]
+claim never uses shutdown.give_orders except [shutdown.coordinate]
+claim never uses shutdown.Outbox except [shutdown.send, shutdown.next_to_deliver]
+claim never uses network except [devices.exchange]
+claim never uses devices.exchange except [shutdown.deliver]
+claim never uses shutdown.tell except [shutdown.deliver]
+claim never uses shutdown.Inbox except [shutdown.tell, shutdown.await_news, shutdown.drain_inbox]
+claim never uses Sequencer.confirm except [shutdown.coordinate]
+claim never uses Sequencer.time_out except [shutdown.coordinate]
 
 fn main() -> u8 {
   _ = cli.read<mill.Options>("webstop") catch e { return cli.report(e) }

@@ -23,22 +23,37 @@ fn tell(take news: News) {
   if not queue.try_put(inbox, news) { panic("the inbox is open and has no limit") }
 }
 
-// A claim can't name `tasks.is_canceled`, so it has a function here.
+fn next_to_deliver() -> tasks.Next<Order> { queue.pop(outbox) }
+fn await_news() -> tasks.Next<List<News>> { queue.pop_many(inbox, Size.largest()) }
+fn drain_inbox() -> List<News> { queue.drain(inbox) }
+
+// Claims can't name these calls of std, so each has a function here.
 fn is_interrupted() -> Bool { tasks.is_canceled() }
+fn wait_out(time: Duration) -> Bool { tasks.sleep(time) is :woke }
 
 // Returns once there's nothing left to wait for, or the task is canceled.
 pub fn run(mill: Mill, print: fn(take Text)) -> Sequencer {
+  // Only an order that came through the outbox is delivered.
+  claim before deliver(_, order) {
+    any next_to_deliver returned :ok(queued) { queued == order }
+  }
+
   with Outbox = queue.Queue<Order>.new(Size.largest()),
       Inbox = queue.Queue<News>.new(Size.largest()) {
     tasks.cancel_when(
       () => coordinate(mill, text => print("{Clock.now()} {text}")),
       () => tasks.workers(
         max_tasks: tasks.unlimited,
-        () => queue.pop(outbox),
+        next_to_deliver,
         order => deliver(mill, order),
       ),
     )
   }
+}
+
+spec fn has_arrived(news: News) -> Bool {
+  any await_news returned :ok(batch) { batch.has(news) }
+    or any drain_inbox returned batch { batch.has(news) }
 }
 
 fn coordinate(mill: Mill, log: fn(Str)) -> Sequencer {
@@ -47,22 +62,28 @@ fn coordinate(mill: Mill, log: fn(Str)) -> Sequencer {
     last Sequencer.next_order returned some(given) and given == order
   }
 
+  claim identical(result.layout, mill.layout)
+
+  // The sequencer hears only of news that came through the inbox.
+  claim before Sequencer.confirm(_, order) { has_arrived(:confirmed(order)) }
+  claim before Sequencer.time_out(_, order) { has_arrived(:timed_out(order)) }
+
   // Unless it's interrupted, it ends with the machine safe or the alarm raised.
   claim result.is_safe()
     or result.has_alarm
     or is_interrupted returned true
-    or queue.pop_many<News> returned :not_yet | :done
+    or await_news returned :not_yet | :done
 
   var sequencer = Sequencer.new(mill.layout)
   while not is_interrupted() {
     give_orders(edit sequencer, mill, log)
     if not sequencer.is_waiting() { return sequencer }
-    :ok(batch) = queue.pop_many(inbox, Size.largest()) else break
+    :ok(batch) = await_news() else break
     for news in batch { take_in(edit sequencer, news, mill, log) }
   }
 
   // News that came just before the interruption is part of the last known state.
-  for news in queue.drain(inbox) { take_in(edit sequencer, news, mill, log) }
+  for news in drain_inbox() { take_in(edit sequencer, news, mill, log) }
   log("interrupted: no more orders will be given")
   sequencer
 }
@@ -70,7 +91,8 @@ fn coordinate(mill: Mill, log: fn(Str)) -> Sequencer {
 fn give_orders(edit sequencer: Sequencer, mill: Mill, log: fn(Str)) {
   proved require mill.controllers.size == sequencer.sections.size
 
-  // No order is put off.
+  // No order is put off, and none is decided on but not sent.
+  claim after Sequencer.next_order returned some(order) { send(order) called }
   claim sequencer.has_nothing_due()
   claim sequencer.is_waiting() or sequencer.is_safe() or sequencer.has_alarm
 
@@ -96,6 +118,12 @@ fn give_orders(edit sequencer: Sequencer, mill: Mill, log: fn(Str)) {
 }
 
 fn take_in(edit sequencer: Sequencer, news: News, mill: Mill, log: fn(Str)) {
+  claim match news {
+    :confirmed(order) => Sequencer.confirm(order: order) called
+    :timed_out(order) => Sequencer.time_out(order: order) called
+    :trouble(_, _) => identical(sequencer, old sequencer)
+  }
+
   match news {
     :confirmed(order) => {
       done = if order is :stop(_, _) { "stopped" } else { "isolated" }
@@ -116,14 +144,52 @@ fn take_in(edit sequencer: Sequencer, news: News, mill: Mill, log: fn(Str)) {
 // An order that fails early still gets its whole time. Otherwise a controller that's out of reach
 // for an instant would use up its retry in that same instant.
 fn deliver(mill: Mill, order: Order) {
+  claim before devices.exchange(device, command) {
+    is_recipient(mill, order, device) and (command is :stop) == (order is :stop(_, _))
+  }
+
+  claim devices.exchange.calls.size <= 1
+  claim before await_timeout(device, _) { is_recipient(mill, order, device) }
+
+  // It reports only on its own order, and only what really happened.
+  claim before tell(news) {
+    match news {
+      :confirmed(about) => about == order and devices.exchange returned :confirmed
+      :timed_out(about) => about == order and wait_out returned true
+      :trouble(about, _) => about == order
+    }
+  }
+
+  // Every order is both tried and timed.
+  claim await_reply called and await_timeout called
+
   device = recipient(mill, order)
-  _ = tasks.all(
-    () => match devices.exchange(device, if order is :stop(_, _) { :stop } else { :isolate }) {
-      :confirmed => tell(:confirmed(order))
-      :trouble(text) => if not tasks.is_canceled() { tell(:trouble(order, text)) }
-    },
-    () => if tasks.sleep(device.timeout) is :woke { tell(:timed_out(order)) },
-  )
+  _ = tasks.all(() => await_reply(device, order), () => await_timeout(device, order))
+}
+
+fn await_reply(device: Device, order: Order) {
+  claim devices.exchange called
+  claim after devices.exchange returned :confirmed { tell(:confirmed(order)) called }
+
+  match devices.exchange(device, if order is :stop(_, _) { :stop } else { :isolate }) {
+    :confirmed => tell(:confirmed(order))
+    :trouble(text) => if not is_interrupted() { tell(:trouble(order, text)) }
+  }
+}
+
+fn await_timeout(device: Device, order: Order) {
+  claim wait_out called
+  claim before wait_out(time) { time == device.timeout }
+  claim after wait_out returned true { tell(:timed_out(order)) called }
+
+  if wait_out(device.timeout) { tell(:timed_out(order)) }
+}
+
+spec fn is_recipient(mill: Mill, order: Order, device: Device) -> Bool {
+  match order {
+    :stop(section, _) => mill.controllers.get(section) is some(listed) and identical(listed, device)
+    :isolate(group) => mill.switches.get(group) is some(listed) and identical(listed, device)
+  }
 }
 
 fn recipient(mill: Mill, order: Order) -> read Device {

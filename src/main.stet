@@ -41,6 +41,11 @@ fn main() -> u8 {
 }
 
 fn stop_machine(machine: Mill) -> u8 {
+  // The exit code is the verdict on the run that was just made.
+  claim any shutdown.run returned ended {
+    result == if ended.has_alarm { 1 } else if ended.is_safe() { 0 } else { 3 }
+  }
+
   journal.keep(print => {
     sequencer = shutdown.run(machine, print)
     print(report.text(machine, sequencer))

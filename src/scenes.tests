@@ -190,6 +190,23 @@ test "an interruption isn't taken for a failed isolation" {
   })
 }
 
+test "a signal that comes with a reply or a timeout lets no later order out" {
+  with_machine(() => {
+    Plant.script("STOP top", [:ignore, :ignore])
+
+    // These straddle the retry, the isolation and its reply, each of which calls for an order.
+    delay = each(1s, 2s, 2100ms) + Duration.from_ms(each(-2..8))
+    process = start_command("mill.json")
+    wait(delay)
+    process.signal(:int)
+    wait(1ms)
+    orders = Plant.transcript()
+    expect process.wait_for_exit(50ms) == 3
+    wait(1m)
+    expect Plant.transcript() == orders
+  })
+}
+
 test "an interruption doesn't hide an alarm" {
   with_mill(mill_file([section("a"), section("b", ms: 9000)]), () => {
     Plant.script("STOP a", [:ignore, :ignore])

@@ -439,6 +439,10 @@ pub fn Sequencer.strand_hopeless(edit self) -> List<Size> {
 }
 
 pub fn Sequencer.is_waiting(self) -> Bool {
+  claim result
+    == (any status in @sections { status is :ordered(_) }
+      or any switch in @switches { switch is :ordered })
+
   @sections.any(status => status is :ordered(_)) or @switches.has(:ordered)
 }
 

@@ -38,6 +38,8 @@ pub fn run(mill: Mill, print: fn(take Text)) -> Sequencer {
     any next_to_deliver returned :ok(queued) { queued == order }
   }
 
+  claim any coordinate returned last_known { identical(last_known, result) }
+
   with Outbox = queue.Queue<Order>.new(Size.largest()),
       Inbox = queue.Queue<News>.new(Size.largest()) {
     tasks.cancel_when(
@@ -60,6 +62,14 @@ fn coordinate(mill: Mill, log: fn(Str)) -> Sequencer {
   // Every order that goes out is the one that the sequencer has just given.
   claim before send(order) {
     last Sequencer.next_order returned some(given) and given == order
+  }
+
+  // It looks for an interruption after each wait, and gives no order once it has seen one.
+  claim before send(_) {
+    is_interrupted returned false
+      and after await_news returned _ { is_interrupted returned false }
+      and is_interrupted never returned true
+      and await_news never returned :not_yet | :done
   }
 
   claim identical(result.layout, mill.layout)

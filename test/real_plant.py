@@ -15,6 +15,7 @@ class Plant:
         self.feeders, self.groups = feeders, groups or {}
         self.ignored, self.timeout_ms = set(ignored), timeout_ms
         self.orders, self.halted, self.out_of_turn = [], set(), []
+        self.unanswered = {}
 
     async def answer(self, reader, writer):
         order = (await reader.readline()).decode().strip()
@@ -24,6 +25,7 @@ class Plant:
         if any(f not in self.halted and f not in members for m in members for f in self.feeders[m]):
             self.out_of_turn.append(order)
         if order in self.ignored:
+            self.unanswered[order] = writer
             try:
                 await reader.read()
             except ConnectionError:
@@ -84,6 +86,25 @@ async def reports_when_interrupted():
                             "INTERRUPTED: the machine is NOT confirmed safe\n"), out
 
 
+async def gives_no_order_while_the_report_waits_for_its_reader():
+    # The pipe is full by the time of the signal, so the command is still there when the reply comes.
+    plant = Plant(chain(3000), ignored=["STOP s2900"])
+    read_end, write_end = os.pipe()
+    await plant.start(stdout=write_end)
+    os.close(write_end)
+    await plant.wait_for_orders(2901)
+    plant.process.send_signal(signal.SIGINT)
+    await asyncio.sleep(0.5)
+    plant.unanswered["STOP s2900"].write(b"STOPPED s2900\n")
+    await asyncio.sleep(0.5)
+    assert plant.process.returncode is None
+    with open(read_end) as pipe:
+        out = await asyncio.to_thread(pipe.read)
+    await plant.finish(3)
+    assert len(plant.orders) == 2901
+    assert "s2899: stopped\ns2900: told to stop, unconfirmed\ns2901: not told to stop\n" in out
+
+
 async def outlasts_a_reader_that_stalls_and_then_leaves():
     for length, orders_before_closing in [(3000, 3000), (50, 0)]:
         plant = Plant(chain(length))
@@ -114,6 +135,7 @@ resource.setrlimit(resource.RLIMIT_NOFILE, (min(most_files, 4096), most_files))
 for check in [
     isolates_a_silent_section,
     reports_when_interrupted,
+    gives_no_order_while_the_report_waits_for_its_reader,
     outlasts_a_reader_that_stalls_and_then_leaves,
     stops_a_very_large_machine,
 ]:

@@ -1,10 +1,13 @@
-// Plays the controllers and isolation switches, which all listen on one simulated port.
+// Plays the controllers and isolation switches, which share one simulated port unless a test gives
+// them their own.
 import json
 import net
 import streams
 import tasks
 import server/scenarios
 import ./main
+
+const shared_port = 7000
 
 pub fn section(
   name: Str,
@@ -52,11 +55,12 @@ pub fn FakePlant.script(edit self, order: Str, take reactions: List<Reaction>) {
   @scripts[order] = reactions
 }
 
-pub fn FakePlant.receive(edit self, order: Str, now: MonotonicTime) -> Reaction {
+pub fn FakePlant.receive(edit self, order: Str, port: net.Port, now: MonotonicTime) -> Reaction {
   @lines.push(order)
   began = @began else now
   @began = began
-  @orders.push("{(F64((now - began).ms()) / 1000.0).to_fixed(1)} {order}")
+  place = if port == shared_port { "" } else { " at {port}" }
+  @orders.push("{(F64((now - began).ms()) / 1000.0).to_fixed(1)} {order}{place}")
   edit reactions = @scripts.get_or_insert(order, [])
   if reactions.is_empty() { :confirm_after(100ms) } else { reactions.remove(0) }
 }
@@ -66,14 +70,14 @@ pub fn FakePlant.note_reply(edit self, reply: Str) { @lines.push(reply) }
 // Every order and confirmation, in sequence.
 pub fn FakePlant.history(self) -> List<Text> { @lines }
 
-// Every order that has arrived, with its time in seconds since the first.
+// Every order that has arrived, with its time in seconds since the first, and any port of its own.
 pub fn FakePlant.transcript(self) -> List<Text> { @orders.sorted() }
 
-fn answer(client: net.Conn) {
+fn answer(client: net.Conn, port: net.Port) {
   var lines = streams.LineReader.new(1000)
   if not client.next_line(edit lines) { return }
   order = lines.line().utf8_lossy()
-  match Plant.receive(order, Clock.monotonic()) {
+  match Plant.receive(order, port, Clock.monotonic()) {
     :confirm_after(delay) => if tasks.sleep(delay) is :woke {
       reply = order.replace("STOP ", "STOPPED ").replace("ISOLATE ", "ISOLATED ")
       Plant.note_reply(reply)
@@ -84,19 +88,21 @@ fn answer(client: net.Conn) {
   }
 }
 
-fn serve() {
-  listener = net.listen("127.0.0.1", 7000) catch e { panic("the plant can't listen: {e}") }
+fn serve(port: net.Port) {
+  listener = net.listen("127.0.0.1", port) catch e { panic("the plant can't listen: {e}") }
 
   // The command may have hung up, which doesn't trouble a device.
-  tasks.workers(() => listener.next_client(), client => answer(client) catch _ {})
+  tasks.workers(() => listener.next_client(), client => answer(client, port) catch _ {})
 }
 
-pub fn with_mill(file: Str, scene: fn()) {
+pub fn with_mill(file: Str, scene: fn()) { with_mill_on([shared_port], file, scene) }
+
+pub fn with_mill_on(ports: [net.Port], file: Str, scene: fn()) {
   scenarios.run(
     main.main,
     autostart: false,
     files: [("mill.json", file.bytes)],
-    beside: serve,
+    beside: () => _ = tasks.map(ports, max_tasks: tasks.unlimited, port => serve(port)),
     scene,
   )
 }

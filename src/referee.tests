@@ -48,6 +48,20 @@ fn Referee.is_silent(self, section: Size) -> Bool {
   @misses[section] == 2 and not @confirmed.has(section)
 }
 
+// The order that this section calls for now, if any.
+pub fn Referee.due_order(self, section: Size) -> Order? {
+  if @confirmed.has(section) or not @confirmed.has_all(@upstream(section)) { return none }
+  match (@stop_orders[section], @misses[section]) {
+    (0, 0) => :stop(section, :first)
+    (1, 1) => :stop(section, :retry)
+    (2, 2) if not @choices.has(section) => {
+      group = try @qualifying(section).first()
+      if @cut_orders.has(group) { none } else { :isolate(group) }
+    }
+    else => none
+  }
+}
+
 pub fn Referee.see_order(edit self, section: Size, order: Order) {
   match order {
     :stop(told, _) => {

@@ -1,0 +1,186 @@
+// Runs the real main on random mills, whose files list the sections in any order, and whose devices
+// each have their own port and timeout. The referee works out beforehand what must happen and when.
+import net
+import random
+import sim
+import server/scenarios { CommandResult, start_command, wait }
+import ./layout { Layout }
+import ./plant { FakePlant, Plant, Reaction, group, mill_file, section, with_mill_on }
+import ./referee { Referee, random_layout }
+import ./sequencer { Order, Status }
+
+with scenarios, Plant = FakePlant.new()
+
+// Times are whole seconds. `delays` says how long it takes over each order, if it answers at all.
+data StandIn { name: Text, port: net.Port, timeout: Int, delays: List<Int?> }
+
+// A signal comes half a second after `last_second`, unless the run has ended by then.
+data Story { layout: Layout, controllers: List<StandIn>, switches: List<StandIn>, last_second: Int }
+
+data Event { second: Int, order: Order, is_reply: Bool }
+data Forecast { transcript: List<Text>, report: List<Text>, exit_code: Int }
+
+const longest_run = 86_400
+
+fn random_stand_ins(edit rng: random.Rng, count: Int, first_port: Int) -> List<StandIn> {
+  var stand_ins = List<StandIn>()
+  for number in 0..count {
+    timeout = 1 + rng.below(200)
+    var delays = List<Int?>()
+    for _ in 0..2 {
+      delays.push(if rng.below(3) == 0 { none } else { 1 + rng.below(2 * timeout) })
+    }
+
+    // Sections and groups have the same names, which mustn't confuse them.
+    stand_ins.push(StandIn {
+      name: "unit {number}",
+      port: net.Port(first_port + number),
+      timeout,
+      delays,
+    })
+  }
+
+  rng.shuffle(edit stand_ins)
+  stand_ins
+}
+
+fn random_story(edit rng: random.Rng) -> Story {
+  drawn = random_layout(edit rng)
+  layout = Layout { ..drawn, groups: drawn.groups.filter(members => not members.is_empty()) }
+  controllers = random_stand_ins(edit rng, layout.feeders.size, 7100)
+  switches = random_stand_ins(edit rng, layout.groups.size, 7200)
+  last_second = if rng.below(3) == 0 { rng.below(500) } else { longest_run }
+  Story { layout, controllers, switches, last_second }
+}
+
+fn Story.shuffled_names(self, sections: [Size], edit rng: random.Rng) -> List<Str> {
+  var names = sections.map(number => @controllers[number].name[..])
+  rng.shuffle(edit names)
+  names
+}
+
+fn Story.file(self, edit rng: random.Rng) -> Text {
+  var sections = List<Text>(), groups = List<Text>()
+  for number, device in @controllers {
+    fed_by = @shuffled_names(@layout.feeders[number], edit rng)
+    sections.push(section(device.name, fed_by, "127.0.0.1:{device.port}", device.timeout * 1000))
+  }
+
+  for number, device in @switches {
+    members = @shuffled_names(@layout.groups[number], edit rng)
+    groups.push(group(device.name, members, "127.0.0.1:{device.port}", device.timeout * 1000))
+  }
+
+  rng.shuffle(edit sections)
+  mill_file(sections, groups)
+}
+
+fn Story.wording(self, status: Status) -> Text {
+  match status {
+    :running => "not told to stop"
+    :ordered(_) | :retry_due => "told to stop, unconfirmed"
+    :silent => "silent, waiting for a group"
+    :isolating(number) => "silent, isolation of {@switches[number].name} unconfirmed"
+    :stranded => "silent, no group qualifies"
+    :stopped => "stopped"
+    :isolated(number) => "isolated by {@switches[number].name}"
+  }
+}
+
+// Returns none if two things happen in the same second, since either could then come first.
+// scenes.tests has such races.
+fn Story.forecast(self) -> Forecast? {
+  var referee = Referee.new(@layout), coming = List<Event>(), transcript = List<Text>(), now = 0
+  loop {
+    for number in 0..@controllers.size {
+      order = referee.due_order(number) else continue
+      referee.see_order(number, order)
+      (word, device, earlier_orders) = match order {
+        :stop(_, attempt) => ("STOP", @controllers[number], Int(attempt is :retry))
+        :isolate(switch) => ("ISOLATE", @switches[switch], 0)
+      }
+
+      transcript.push("{now}.0 {word} {device.name} at {device.port}")
+      coming.push(Event { second: now + device.timeout, order, is_reply: false })
+      if device.delays[earlier_orders] is some(delay) {
+        coming.push(Event { second: now + delay, order, is_reply: true })
+      }
+    }
+
+    _ = referee.end_round()
+    if not referee.is_waiting() { break }
+    coming.sort_by(event => event.second)
+    next = coming.remove(0)
+    if next.second > @last_second { break }
+    if coming.any(event => event.second == next.second) { return none }
+    now = next.second
+    if next.is_reply { referee.see_reply(next.order) } else { referee.see_timeout(next.order) }
+  }
+
+  Forecast {
+    transcript: transcript.sorted(),
+    report: List.filled_by(
+      @controllers.size,
+      number => "{@controllers[number].name}: {@wording(referee.status(number))}",
+    ),
+    exit_code: if referee.has_alarm() { 1 } else if referee.is_safe() { 0 } else { 3 },
+  }
+}
+
+fn script(word: Str, devices: [StandIn]) {
+  for device in devices {
+    Plant.script("{word} {device.name}", device.delays.map(delay => {
+      if delay is some(seconds) {
+        Reaction.confirm_after(Duration.from_seconds(seconds))
+      } else {
+        Reaction.ignore
+      }
+    }))
+  }
+}
+
+fn Story.run(self) -> CommandResult {
+  script("STOP", @controllers)
+  script("ISOLATE", @switches)
+  process = start_command("mill.json")
+  if process.wait_for_exit(Duration.from_seconds(@last_second) + 500ms) is none {
+    process.signal(:int)
+  }
+
+  exit_code = process.wait_for_exit(50ms) else panic("it exits at once")
+  wait(1m)
+  CommandResult { exit_code, stdout: process.stdout(), stderr: process.stderr() }
+}
+
+fn Story.expect_as_forecast(self, forecast: Forecast) {
+  run = @run()
+  expect Plant.transcript() == forecast.transcript
+  expect run.exit_code == forecast.exit_code and run.stderr == ""
+  expect run.stdout.contains("\nSAFE: ") == (run.exit_code == 0)
+  expect run.stdout.contains(" ALARM: ") == (run.exit_code == 1)
+
+  // The report has a line for each section, upstream first, and then the verdict.
+  (_, some(ending)) = run.stdout.cut_text("\n\n") else panic("there's a report")
+  lines = ending.lines()
+  expect lines.size == forecast.report.size + 1
+  for number, line in forecast.report {
+    expect lines.has(line)
+    above = lines[..lines.find(line) else 0]
+    expect @layout.feeders[number].all(feeder => above.has(forecast.report[feeder]))
+  }
+}
+
+test "each order reaches its own device at the right time, and the report is true" (seed: u64) {
+  var rng = random.new(seed)
+  loop {
+    story = random_story(edit rng)
+    forecast = story.forecast() else continue
+    ports = (story.controllers + story.switches).map(device => device.port)
+    with_mill_on(ports, story.file(edit rng), () => {
+      sim.set_max_delay(0ms)
+      story.expect_as_forecast(forecast)
+    })
+
+    return
+  }
+}

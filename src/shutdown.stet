@@ -58,6 +58,11 @@ spec fn has_arrived(news: News) -> Bool {
     or any drain_inbox returned batch { batch.has(news) }
 }
 
+// The inbox is never closed, so a wait for news only ends without any if the task is canceled.
+spec fn was_interrupted() -> Bool {
+  is_interrupted returned true or await_news returned :not_yet | :done
+}
+
 fn coordinate(mill: Mill, log: fn(Str)) -> Sequencer {
   // Every order that goes out is the one that the sequencer has just given.
   claim before send(order) {
@@ -68,8 +73,7 @@ fn coordinate(mill: Mill, log: fn(Str)) -> Sequencer {
   claim before send(_) {
     is_interrupted returned false
       and after await_news returned _ { is_interrupted returned false }
-      and is_interrupted never returned true
-      and await_news never returned :not_yet | :done
+      and not was_interrupted()
   }
 
   claim identical(result.layout, mill.layout)
@@ -78,22 +82,24 @@ fn coordinate(mill: Mill, log: fn(Str)) -> Sequencer {
   claim before Sequencer.confirm(_, order) { has_arrived(:confirmed(order)) }
   claim before Sequencer.time_out(_, order) { has_arrived(:timed_out(order)) }
 
+  // No news is dropped, even at an interruption.
+  claim after await_news returned :ok(batch) { take_in_all(_, batch) called }
+  claim after drain_inbox returned batch { take_in_all(_, batch) called }
+  claim not was_interrupted() or drain_inbox called
+
   // Unless it's interrupted, it ends with the machine safe or the alarm raised.
-  claim result.is_safe()
-    or result.has_alarm
-    or is_interrupted returned true
-    or await_news returned :not_yet | :done
+  claim result.is_safe() or result.has_alarm or was_interrupted()
 
   var sequencer = Sequencer.new(mill.layout)
   while not is_interrupted() {
     give_orders(edit sequencer, mill, log)
     if not sequencer.is_waiting() { return sequencer }
     :ok(batch) = await_news() else break
-    for news in batch { take_in(edit sequencer, news, mill, log) }
+    take_in_all(edit sequencer, batch, mill, log)
   }
 
   // News that came just before the interruption is part of the last known state.
-  for news in drain_inbox() { take_in(edit sequencer, news, mill, log) }
+  take_in_all(edit sequencer, drain_inbox(), mill, log)
   log("interrupted: no more orders will be given")
   sequencer
 }
@@ -124,6 +130,16 @@ fn give_orders(edit sequencer: Sequencer, mill: Mill, log: fn(Str)) {
 
   prove if sequencer.is_finished() { sequencer.is_safe() or sequencer.has_alarm } by {
     ends_safe_or_in_alarm(sequencer)
+  }
+}
+
+fn take_in_all(edit sequencer: Sequencer, batch: [News], mill: Mill, log: fn(Str)) {
+  claim every news in batch { take_in(_, news) called }
+
+  for at, news in batch {
+    invariant every done in batch[..at] { take_in(_, done) called }
+
+    take_in(edit sequencer, news, mill, log)
   }
 }
 

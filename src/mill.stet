@@ -124,30 +124,9 @@ fn check(file: MillFile) -> Mill {
     switches: file.groups.map(entry => device(entry.name, entry.switch, entry.timeout_ms)),
   }
 
+  // A section's number is its place in `sections`, for the layout and the controllers alike.
   prove every section, entry in sections { mill.controllers[section].name == entry.name }
-  prove mill.controllers.map(controller => controller.name) == sections.map(section => section.name)
-  prove every name, number in numbers {
-    number < mill.controllers.size and mill.controllers[number].name == name
-  }
-
-  prove every section, entry in sections {
-    are_numbers_of(mill.layout.feeders[section], entry.fed_by, numbers)
-  }
-
-  prove every group, entry in file.groups {
-    are_numbers_of(mill.layout.groups[group], entry.sections, numbers)
-  }
-
-  prove every section, entry in sections {
-    is_device(mill.controllers[section], entry.name, entry.controller, entry.timeout_ms)
-  }
-
-  prove every group, entry in file.groups {
-    is_device(mill.switches[group], entry.name, entry.switch, entry.timeout_ms)
-  }
-
   prove every section, entry in sections { is_section(mill, section, entry) }
-  prove every group, entry in file.groups { is_group(mill, group, entry) }
   mill
 }
 

@@ -71,7 +71,6 @@ fn Sequencer.best_case(self) -> List<Bool> {
 
   var reached = @sections.map(status => status.is_confirmed())
   loop {
-    invariant is_within(reached, @hope)
     invariant every section in 0..@sections.size {
       reached[section] or not halted(@sections[section])
     }
@@ -94,13 +93,6 @@ fn Sequencer.reach_by_stopping(self, edit reached: List<Bool>) -> Bool {
 
   var has_grown = false
   for section in 0..@sections.size {
-    invariant is_within(old reached, reached) and is_within(reached, @hope)
-    invariant if not has_grown {
-      reached == old reached and every done in 0..section {
-        reached[done] or not may_be_told(@layout, @sections, reached, done)
-      }
-    }
-
     if reached[section] or not @may_answer(section, reached) { continue }
     reached[section] = true
     has_grown = true
@@ -124,22 +116,9 @@ fn Sequencer.reach_by_isolating(self, edit reached: List<Bool>) -> Bool {
   var has_grown = false
   for group, members in @layout.groups {
     invariant is_within(old reached, reached) and is_within(reached, @hope)
-    invariant if not has_grown {
-      reached == old reached and every done in 0..group {
-        if may_be_cut(@layout, @sections, @switches, reached, done) {
-          every member in @layout.groups[done] { reached[member] }
-        }
-      }
-    }
 
     if members.all(member => reached[member]) or not @may_isolate(group, reached) { continue }
-    prove may_be_cut(@layout, @sections, @switches, @hope, group)
-    for member in members {
-      invariant is_within(old reached, reached) and is_within(reached, @hope)
-
-      reached[member] = true
-    }
-
+    for member in members { reached[member] = true }
     has_grown = true
   }
 

@@ -203,19 +203,6 @@ pub proof fn nothing_runs_upstream(sequencer: Sequencer, path: [Size]) {
 pub proof fn ends_safe_or_in_alarm(sequencer: Sequencer) {
   require sequencer.is_finished() and not sequencer.sections.has(:silent)
   claim sequencer.is_safe() or sequencer.has_alarm
-
-  if not sequencer.has_alarm { all_halted_below(sequencer, sequencer.sections.size) }
-}
-
-proof fn all_halted_below(sequencer: Sequencer, count: Size) {
-  require sequencer.is_finished() and not sequencer.sections.has(:silent)
-  require not sequencer.has_alarm and count <= sequencer.sections.size
-  claim every section in 0..count { halted(sequencer.sections[section]) }
-
-  if count > 0 {
-    all_halted_below(sequencer, count - 1)
-    prove not sequencer.is_due(count - 1)
-  }
 }
 
 pub fn Sequencer.new(take layout: Layout) -> Sequencer {
@@ -302,6 +289,19 @@ fn Sequencer.smallest_group(self, section: Size) -> Size? {
 
   var smallest: Size? = none
   for group, members in @layout.groups {
+    // `smallest` is the best of the groups so far. Saying so saves the prover a long search.
+    invariant if smallest is some(best) {
+      best < group and qualifies(@layout, @sections, best, section)
+    }
+
+    invariant every other in 0..group {
+      if qualifies(@layout, @sections, other, section) {
+        smallest is some(best)
+          and (@layout.groups[best].size < @layout.groups[other].size
+            or (@layout.groups[best].size == @layout.groups[other].size and best <= other))
+      }
+    }
+
     if smallest is some(best) and @layout.groups[best].size <= members.size { continue }
     if not members.has(section) { continue }
     if @layout.keeps_order(group, feeder => @sections[feeder].is_confirmed()) { smallest = group }

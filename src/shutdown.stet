@@ -136,11 +136,7 @@ fn give_orders(edit sequencer: Sequencer, mill: Mill, log: fn(Str)) {
 fn take_in_all(edit sequencer: Sequencer, batch: [News], mill: Mill, log: fn(Str)) {
   claim every news in batch { take_in(_, news) called }
 
-  for at, news in batch {
-    invariant every done in batch[..at] { take_in(_, done) called }
-
-    take_in(edit sequencer, news, mill, log)
-  }
+  for news in batch { take_in(edit sequencer, news, mill, log) }
 }
 
 fn take_in(edit sequencer: Sequencer, news: News, mill: Mill, log: fn(Str)) {

@@ -15,6 +15,7 @@ import ./shutdown
 const report_grace = 5s
 
 // An order and its news have one route each, so the claims along it cover the whole program.
+claim never uses Sequencer.next_order except [shutdown.give_orders]
 claim never uses shutdown.send except [shutdown.give_orders]
 claim never uses shutdown.give_orders except [shutdown.coordinate]
 claim never uses shutdown.Outbox except [shutdown.send, shutdown.next_to_deliver]

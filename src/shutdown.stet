@@ -76,6 +76,11 @@ fn coordinate(mill: Mill, log: fn(Str)) -> Sequencer {
       and not was_interrupted()
   }
 
+  // It never waits without giving the orders that the latest news calls for.
+  claim before await_news {
+    give_orders returned _ and after take_in_all returned _ { give_orders returned _ }
+  }
+
   claim identical(result.layout, mill.layout)
 
   // The sequencer hears only of news that came through the inbox.

@@ -68,9 +68,11 @@ spec fn is_within(some_hope: [Bool], more_hope: [Bool]) -> Bool {
 // failed, so silence has to count as a way forward too.
 fn Sequencer.best_case(self) -> List<Bool> {
   claim covers_future(@layout, @sections, @switches, result) and is_within(result, @hope)
+  claim terminates
 
   var reached = @sections.map(status => status.is_confirmed())
   loop {
+    decreases reached.count_of(false)
     invariant every section in 0..@sections.size {
       reached[section] or not halted(@sections[section])
     }
@@ -85,6 +87,7 @@ fn Sequencer.best_case(self) -> List<Bool> {
 fn Sequencer.reach_by_stopping(self, edit reached: List<Bool>) -> Bool {
   proved require is_within(reached, @hope)
   claim is_within(old reached, reached) and is_within(reached, @hope)
+  claim if result { reached.count_of(false) < (old reached).count_of(false) }
   claim if not result {
     reached == old reached and every section in 0..@sections.size {
       reached[section] or not may_be_told(@layout, @sections, reached, section)
@@ -105,6 +108,7 @@ fn Sequencer.reach_by_stopping(self, edit reached: List<Bool>) -> Bool {
 fn Sequencer.reach_by_isolating(self, edit reached: List<Bool>) -> Bool {
   proved require is_within(reached, @hope)
   claim is_within(old reached, reached) and is_within(reached, @hope)
+  claim if result { reached.count_of(false) < (old reached).count_of(false) }
   claim if not result {
     reached == old reached and every group in 0..@switches.size {
       if may_be_cut(@layout, @sections, @switches, reached, group) {

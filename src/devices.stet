@@ -39,6 +39,7 @@ pub fn exchange(device: Device, command: Command) -> Outcome {
 
   claim before net.Conn.add(_, line) { line == order_line(command, device.name) }
   claim net.Conn.add.calls.size <= 1
+  claim never uses network except [net.connect_within, net.Conn.add, net.Conn.next_line]
 
   // Only the exact reply, read after the order was sent, confirms it.
   claim before net.Conn.next_line(_, _, _) { net.Conn.add returned _ }

@@ -21,12 +21,18 @@ claim never uses shutdown.give_orders except [shutdown.coordinate]
 claim never uses shutdown.Outbox except [shutdown.send, shutdown.next_to_deliver]
 claim never uses network except [devices.exchange]
 claim never uses devices.exchange except [shutdown.deliver]
+claim never uses shutdown.deliver except [shutdown.run]
 claim never uses shutdown.tell except [shutdown.deliver]
 claim never uses shutdown.Inbox except [shutdown.tell, shutdown.await_news, shutdown.drain_inbox]
 claim never uses Sequencer.confirm except [shutdown.coordinate]
 claim never uses Sequencer.time_out except [shutdown.coordinate]
 
 fn main() -> u8 {
+  // The machine that's stopped is the one that was made from the file.
+  claim before shutdown.run(used, _) {
+    any mill.check returned made { identical(made, used) }
+  }
+
   _ = cli.read<mill.Options>("webstop") catch e { return cli.report(e) }
   machine = mill.load() catch e {
     return match e {

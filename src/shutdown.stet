@@ -38,17 +38,19 @@ pub fn run(mill: Mill, print: fn(take Text)) -> Sequencer {
     any next_to_deliver returned :ok(queued) { queued == order }
   }
 
+  claim before deliver(used, _) { identical(used, mill) }
+  claim before coordinate(used, _) { identical(used, mill) }
   claim any coordinate returned last_known { identical(last_known, result) }
 
   with Outbox = queue.Queue<Order>.new(Size.largest()),
       Inbox = queue.Queue<News>.new(Size.largest()) {
     tasks.cancel_when(
       () => coordinate(mill, text => print("{Clock.now()} {text}")),
-      () => tasks.workers(
-        max_tasks: tasks.unlimited,
-        next_to_deliver,
-        order => deliver(mill, order),
-      ),
+      () => tasks.workers(max_tasks: tasks.unlimited, next_to_deliver, order => {
+        claim deliver.calls.size == 1
+
+        deliver(mill, order)
+      }),
     )
   }
 }
@@ -67,6 +69,11 @@ fn coordinate(mill: Mill, log: fn(Str)) -> Sequencer {
   // Every order that goes out is the one that the sequencer has just given.
   claim before send(order) {
     last Sequencer.next_order returned some(given) and given == order
+  }
+
+  // None goes out twice.
+  claim before send(_) {
+    after send returned _ { Sequencer.next_order returned some(_) }
   }
 
   // It looks for an interruption after each wait, and gives no order once it has seen one.

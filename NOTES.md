@@ -33,6 +33,7 @@
   Afterward they get none, and are all reported as isolated.
 - The file is refused if it has no sections, a circle, an unknown field or section, a repeated name,
   an empty group, a timeout under 1 ms, or a name that's empty, padded or unprintable.
+  With STET_UNKNOWN_KEYS=warn in the environment, an unknown field is only warned about.
 - The report lists the sections upstream first.
 - The command exits once nothing is left to wait for, so a reply after that isn't logged.
 - A slow reader of the output never delays an order. If the output can't be written, the shutdown goes

@@ -48,22 +48,49 @@ first connection stays open during the retry, and a reply on either counts, so a
 accept two at once. Nothing is authenticated, so this is for a trusted control network.
 
 ## What's proved
-These hold for the code that makes the decisions (src/sequencer.stet), on any machine and for any
-sequence of replies and timeouts:
+**The mill's file** (src/mill.stet). If it's accepted, the machine that's sequenced has exactly its
+sections and groups, each with its own name, feeders or members, address and timeout. This starts from
+the parsed JSON, and doesn't say which files are accepted.
+
+**The decisions** (src/sequencer.stet, src/outlook.stet), on any machine and for any sequence of replies
+and timeouts:
 - A section is told to stop only when everything upstream, however far, is confirmed stopped or
   isolated. Only a reply confirms a section, and only the sections that it speaks for.
 - A section's first timeout makes one retry due, and there is never a third order.
 - A group is isolated only for a section that timed out twice. It's the smallest that holds that
   section and qualifies at that moment.
 - After the second timeout, that section's reply changes nothing.
-- An isolation that times out raises the alarm, and an alarm is never lifted.
+- A switch gets at most one order. If that times out, it stays unconfirmed, whatever it replies later.
+- There's an alarm exactly when an isolation has timed out or a silent section has been given up on,
+  and it's never lifted. No group qualifies for such a section, then or at any later time.
 - The verdict is safe only if every section is stopped or isolated, and there has been no alarm.
 
-It's also proved that the loop in src/shutdown.stet queues no order but the one just decided on.
+**The loop and the messages** (src/shutdown.stet, src/devices.stet, src/main.stet):
+- Each order that's decided on is queued, and no other is. The loop never waits while one is due, even
+  after an alarm, so no section waits for one that it doesn't depend on.
+- An order that's taken from the queue is written at most once, as the right line, and only its own
+  device's address is dialed. Nothing else uses the network.
+- It counts as confirmed only if the exact reply was read after it was sent, and as missed only once a
+  wait for that device's timeout has ended. Every such reply and timeout is queued, and all that the
+  loop takes from that queue reaches the decisions, even at an interruption.
+- The loop looks for an interruption after each wait, and queues no order once it has seen one.
+- A run that ends without an interruption ends safe or in an alarm, and the exit code is that verdict.
+
+These proofs stop at Stet's library. They don't show that a queue hands over each item once, that a
+sleep lasts its time, or that a signal cancels the tasks. Nor do they cover the one-line functions in
+src/shutdown.stet that call those.
+
+## What's checked at run time
+That each section is numbered after all that feeds it, and that there's a device for each section and
+group. Both are checked once, before any order is sent.
 
 ## What's only tested
-- That the alarm is raised when no group can ever qualify, and no sooner; that no order is put off;
-  and that every run ends. A separate referee checks these on random machines.
-- Reading the mill's file, the messages, the timers, the log, the report, exit codes and signals. The
-  whole command runs against a simulated plant, with lost replies and races.
-- The built program on real sockets, with 3,000 sections, and with a reader that stalls or leaves.
+- That "no group qualifies" is raised as soon as it's clear, and not just by the end of the run. A
+  separate referee predicts each alarm and status on random machines, after failed isolations too.
+- That a queued order really goes out, that its timer runs for the right time, and that every run ends.
+- That an order which is queued or still connecting when a signal comes is never sent.
+- Parsing and refusing the mill's file, the log, and the wording of the report.
+
+For those last three, the whole command runs against a simulated plant. That includes lost replies and
+races, and random mills in which each device has its own port and timeout. The built program is also run
+on real sockets, with 3,000 sections, with signals, and with a reader that stalls or leaves.

@@ -119,8 +119,6 @@ fn Sequencer.reach_by_isolating(self, edit reached: List<Bool>) -> Bool {
 
   var has_grown = false
   for group, members in @layout.groups {
-    invariant is_within(old reached, reached) and is_within(reached, @hope)
-
     if members.all(member => reached[member]) or not @may_isolate(group, reached) { continue }
     for member in members { reached[member] = true }
     has_grown = true

@@ -88,21 +88,35 @@ fn answer(client: net.Conn, port: net.Port) {
   }
 }
 
-fn serve(port: net.Port) {
+fn serve(port: net.Port, max_connections: Int) {
   listener = net.listen("127.0.0.1", port) catch e { panic("the plant can't listen: {e}") }
 
   // The command may have hung up, which doesn't trouble a device.
-  tasks.workers(() => listener.next_client(), client => answer(client, port) catch _ {})
+  tasks.workers(
+    max_tasks: max_connections,
+    () => listener.next_client(),
+    client => answer(client, port) catch _ {},
+  )
 }
 
 pub fn with_mill(file: Str, scene: fn()) { with_mill_on([shared_port], file, scene) }
 
+// One gateway speaks for every device. It serves two connections at once, and any others wait.
+pub fn with_small_gateway(file: Str, scene: fn()) {
+  with_plant([shared_port], max_connections: 2, file, scene)
+}
+
 pub fn with_mill_on(ports: [net.Port], file: Str, scene: fn()) {
+  with_plant(ports, max_connections: tasks.unlimited, file, scene)
+}
+
+fn with_plant(ports: [net.Port], max_connections: Int, file: Str, scene: fn()) {
   scenarios.run(
     main.main,
     autostart: false,
     files: [("mill.json", file.bytes)],
-    beside: () => _ = tasks.map(ports, max_tasks: tasks.unlimited, port => serve(port)),
+    beside: () => _ =
+      tasks.map(ports, max_tasks: tasks.unlimited, port => serve(port, max_connections)),
     scene,
   )
 }

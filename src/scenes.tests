@@ -2,7 +2,9 @@
 import sim
 import unix
 import server/scenarios { CommandResult, run_command, start_command, wait }
-import ./plant { FakePlant, Plant, Reaction, group, mill_file, section, with_mill }
+import ./plant {
+  FakePlant, Plant, Reaction, group, mill_file, section, with_mill, with_small_gateway,
+}
 
 with scenarios, Plant = FakePlant.new()
 
@@ -137,6 +139,27 @@ test "a controller that's down and has no group is an alarm, and the other branc
       b: stopped
       c: stopped
       """)
+  })
+}
+
+test "a silent section's connections don't keep its isolation from a gateway that they share" {
+  sim.set_max_delay(0ms)
+  with_small_gateway(mill_file([section("a"), section("b", ["a"])], [group("g", ["a"])]), () => {
+    Plant.script("STOP a", [:ignore, :ignore])
+    run = run_command("mill.json")
+    expect Plant.transcript() == ["0.0 STOP a", "1.0 STOP a", "2.0 ISOLATE g", "2.1 STOP b"]
+    expect run.exit_code == 0
+  })
+}
+
+test "a stopped section's unanswered order doesn't keep the next one's retry from their gateway" {
+  sim.set_max_delay(0ms)
+  with_small_gateway(mill_file([section("a", ms: 9000), section("b", ["a"])]), () => {
+    Plant.script("STOP a", [:ignore])
+    Plant.script("STOP b", [:ignore])
+    run = run_command("mill.json")
+    expect Plant.transcript() == ["0.0 STOP a", "10.1 STOP b", "9.0 STOP a", "9.1 STOP b"]
+    expect run.exit_code == 0
   })
 }
 

@@ -35,7 +35,7 @@ class Plant:
             writer.write(f"{'STOPPED' if word == 'STOP' else 'ISOLATED'} {name}\r\n".encode())
         writer.close()
 
-    async def start(self, stdout=PIPE):
+    async def start(self, stdout=PIPE, **options):
         self.server = await asyncio.start_server(self.answer, "127.0.0.1", 0, backlog=4096)
         address = f"127.0.0.1:{self.server.sockets[0].getsockname()[1]}"
         sections = [
@@ -50,7 +50,7 @@ class Plant:
         with open("mill.json", "w") as file:
             json.dump(dict(sections=sections, groups=groups), file)
         self.process = await asyncio.create_subprocess_exec(
-            os.environ["PROGRAM"], "mill.json", stdout=stdout, stderr=PIPE)
+            os.environ["PROGRAM"], "mill.json", stdout=stdout, stderr=PIPE, **options)
 
     async def wait_for_orders(self, count):
         while len(self.orders) < count:
@@ -118,6 +118,14 @@ async def outlasts_a_reader_that_stalls_and_then_leaves():
         assert err.endswith("SAFE: every section is stopped or isolated\n"), err[-500:]
 
 
+async def isolates_when_silent_sections_have_used_up_its_files():
+    feeders = {f"s{i}": [] for i in range(40)}
+    plant = Plant(feeders, {"all": list(feeders)}, [f"STOP {name}" for name in feeders], 500)
+    await plant.start(preexec_fn=lambda: resource.setrlimit(resource.RLIMIT_NOFILE, (64, 64)))
+    await plant.finish(0)
+    assert "ISOLATE all" in plant.orders
+
+
 async def stops_a_very_large_machine():
     # There are 300 lines of 10 sections, and the first section of every line is silent.
     lines = [[f"s{line}.{i}" for i in range(10)] for line in range(300)]
@@ -137,6 +145,7 @@ for check in [
     reports_when_interrupted,
     gives_no_order_while_the_report_waits_for_its_reader,
     outlasts_a_reader_that_stalls_and_then_leaves,
+    isolates_when_silent_sections_have_used_up_its_files,
     stops_a_very_large_machine,
 ]:
     asyncio.run(asyncio.wait_for(check(), 50))

@@ -39,11 +39,20 @@ pub fn mill_file(sections: [Text], groups: [Text] = []) -> Text {
 // What a device does with an order. `send` writes its text as it is, and hangs up.
 pub type Reaction = confirm_after(Duration) | ignore | send(Text)
 
-pub shared port Plant = FakePlant { script, receive, note_reply, transcript, history }
+pub shared port Plant = FakePlant {
+  script,
+  receive,
+  note_reply,
+  note_hang_up,
+  transcript,
+  hang_ups,
+  history,
+}
 
 pub type FakePlant {
   scripts: Map<Text, List<Reaction>> = Map(),
   orders: List<Text> = [],
+  abandoned: List<Text> = [],
   lines: List<Text> = [],
   began: MonotonicTime? = none,
 }
@@ -57,15 +66,23 @@ pub fn FakePlant.script(edit self, order: Str, take reactions: List<Reaction>) {
 
 pub fn FakePlant.receive(edit self, order: Str, port: net.Port, now: MonotonicTime) -> Reaction {
   @lines.push(order)
-  began = @began else now
-  @began = began
+  @began = @began else now
   place = if port == shared_port { "" } else { " at {port}" }
-  @orders.push("{(F64((now - began).ms()) / 1000.0).to_fixed(1)} {order}{place}")
+  @orders.push("{@stamp(now)} {order}{place}")
   edit reactions = @scripts.get_or_insert(order, [])
   if reactions.is_empty() { :confirm_after(100ms) } else { reactions.remove(0) }
 }
 
+fn FakePlant.stamp(self, now: MonotonicTime) -> Text {
+  began = @began else panic("an order has arrived")
+  (F64((now - began).ms()) / 1000.0).to_fixed(1)
+}
+
 pub fn FakePlant.note_reply(edit self, reply: Str) { @lines.push(reply) }
+
+pub fn FakePlant.note_hang_up(edit self, order: Str, now: MonotonicTime) {
+  @abandoned.push("{@stamp(now)} {order}")
+}
 
 // Every order and confirmation, in sequence.
 pub fn FakePlant.history(self) -> List<Text> { @lines }
@@ -73,17 +90,37 @@ pub fn FakePlant.history(self) -> List<Text> { @lines }
 // Every order that has arrived, with its time in seconds since the first, and any port of its own.
 pub fn FakePlant.transcript(self) -> List<Text> { @orders.sorted() }
 
+// Every order whose connection the command closed before its reply, with the time of that.
+pub fn FakePlant.hang_ups(self) -> List<Text> { @abandoned.sorted() }
+
+fn await_hang_up(client: net.Conn, order: Str) {
+  _ = client.next() catch _ { none }
+  if not tasks.is_canceled() { Plant.note_hang_up(order, Clock.monotonic()) }
+}
+
+// A device finishes its job whether or not the command is still listening.
+fn confirm_after(delay: Duration, client: net.Conn, order: Str) {
+  waited = tasks.cancel_when(
+    () => tasks.sleep(delay),
+    () => {
+      await_hang_up(client, order)
+      _ = tasks.sleep(forever)
+    },
+  )
+
+  if waited is not :woke { return }
+  reply = order.replace("STOP ", "STOPPED ").replace("ISOLATE ", "ISOLATED ")
+  Plant.note_reply(reply)
+  client.add("{reply}\n")
+}
+
 fn answer(client: net.Conn, port: net.Port) {
   var lines = streams.LineReader.new(1000)
   if not client.next_line(edit lines) { return }
   order = lines.line().utf8_lossy()
   match Plant.receive(order, port, Clock.monotonic()) {
-    :confirm_after(delay) => if tasks.sleep(delay) is :woke {
-      reply = order.replace("STOP ", "STOPPED ").replace("ISOLATE ", "ISOLATED ")
-      Plant.note_reply(reply)
-      client.add("{reply}\n")
-    }
-    :ignore => _ = client.next()
+    :confirm_after(delay) => confirm_after(delay, client, order)
+    :ignore => await_hang_up(client, order)
     :send(text) => client.add(text)
   }
 }

@@ -18,7 +18,8 @@ data StandIn { name: Text, port: net.Port, timeout: Int, delays: List<Int?> }
 data Story { layout: Layout, controllers: List<StandIn>, switches: List<StandIn>, last_second: Int }
 
 data Event { second: Int, order: Order, is_reply: Bool }
-data Forecast { transcript: List<Text>, report: List<Text>, exit_code: Int }
+data Call { order: Order, line: Text }
+data Forecast { transcript: List<Text>, hang_ups: List<Text>, report: List<Text>, exit_code: Int }
 
 const longest_run = 86_400
 
@@ -91,7 +92,14 @@ fn Story.wording(self, status: Status) -> Text {
 // scenes.tests has such races.
 fn Story.forecast(self) -> Forecast? {
   var referee = Referee.new(@layout), coming = List<Event>(), transcript = List<Text>(), now = 0
+  var unanswered = List<Call>(), hang_ups = List<Text>()
   loop {
+    // A connection is held for exactly as long as a reply on it would count.
+    for call in unanswered {
+      if not referee.would_count(call.order) { hang_ups.push("{now}.0 {call.line}") }
+    }
+
+    unanswered.retain(call => referee.would_count(call.order))
     for number in 0..@controllers.size {
       order = referee.due_order(number) else continue
       referee.see_order(number, order)
@@ -101,6 +109,7 @@ fn Story.forecast(self) -> Forecast? {
       }
 
       transcript.push("{now}.0 {word} {device.name} at {device.port}")
+      unanswered.push(Call { order, line: "{word} {device.name}" })
       coming.push(Event { second: now + device.timeout, order, is_reply: false })
       if device.delays[earlier_orders] is some(delay) {
         coming.push(Event { second: now + delay, order, is_reply: true })
@@ -114,11 +123,19 @@ fn Story.forecast(self) -> Forecast? {
     if next.second > @last_second { break }
     if coming.any(event => event.second == next.second) { return none }
     now = next.second
-    if next.is_reply { referee.see_reply(next.order) } else { referee.see_timeout(next.order) }
+    if next.is_reply {
+      unanswered.retain(call => call.order != next.order)
+      referee.see_reply(next.order)
+    } else {
+      referee.see_timeout(next.order)
+    }
   }
+
+  for call in unanswered { hang_ups.push("{@last_second}.5 {call.line}") }
 
   Forecast {
     transcript: transcript.sorted(),
+    hang_ups: hang_ups.sorted(),
     report: List.filled_by(
       @controllers.size,
       number => "{@controllers[number].name}: {@wording(referee.status(number))}",
@@ -155,6 +172,7 @@ fn Story.run(self) -> CommandResult {
 fn Story.expect_as_forecast(self, forecast: Forecast) {
   run = @run()
   expect Plant.transcript() == forecast.transcript
+  expect Plant.hang_ups() == forecast.hang_ups
   expect run.exit_code == forecast.exit_code and run.stderr == ""
   expect run.stdout.contains("\nSAFE: ") == (run.exit_code == 0)
   expect run.stdout.contains(" ALARM: ") == (run.exit_code == 1)

@@ -79,6 +79,14 @@ pub fn Referee.see_order(edit self, section: Size, order: Order) {
   }
 }
 
+// Whether a reply to this order, which has been given, would still count.
+pub fn Referee.would_count(self, order: Order) -> Bool {
+  match order {
+    :stop(section, _) => @misses[section] < 2 and not @confirmed.has(section)
+    :isolate(group) => @cuts_awaited.has(group)
+  }
+}
+
 pub fn Referee.see_reply(edit self, order: Order) {
   match order {
     :stop(section, _) => if @misses[section] < 2 { @confirmed.add(section) }

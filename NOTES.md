@@ -9,7 +9,8 @@
 3. **Should a failed isolation be tried again, or a larger group be tried?** The spec's one retry is
    read as being for stop orders. A switch gets one order, and then the alarm is raised.
 4. **Should a late reply count when there's no group to isolate?** It doesn't. Once the retry has
-   run out, a reply is only logged, so what that section feeds is not told to stop.
+   run out, the command hangs up, so what that section feeds is not told to stop. Nor does the log
+   show the late reply. Listening for one would hold connections that the next order may need.
 
 ## Rules that must always hold
 1. No section is told to stop until everything that feeds it is confirmed stopped or isolated.
@@ -35,7 +36,8 @@
   an empty group, a timeout under 1 ms, or a name that's empty, padded or unprintable.
   With STET_UNKNOWN_KEYS=warn in the environment, an unknown field is only warned about.
 - The report lists the sections upstream first.
-- The command exits once nothing is left to wait for, so a reply after that isn't logged.
+- A connection is held only while a reply on it would count, and is closed before the next order is
+  dialed. The command exits once nothing is left to wait for.
 - A slow reader of the output never delays an order. If the output can't be written, the shutdown goes
   on, the rest is printed to standard error at the end, and the exit code still gives the verdict.
 - After a signal, the reader has 5 seconds to take the report. Then the signal ends the command.

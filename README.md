@@ -45,7 +45,8 @@ connection once the job is done. Lines end in LF, and a reply may end in CR LF.
 
 Any other reply, or a failed connection, is logged, and counts as a miss when the timeout ends. The
 first connection stays open during the retry, and a reply on either counts, so a controller has to
-accept two at once. Nothing is authenticated, so this is for a trusted control network.
+accept two at once. webstop hangs up, with a TCP reset, as soon as a reply could no longer count.
+Nothing is authenticated, so this is for a trusted control network.
 
 ## What's proved
 **The mill's file** (src/mill.stet). If it's accepted, the machine that's sequenced has exactly its

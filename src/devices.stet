@@ -29,7 +29,7 @@ spec fn reply_line(command: Command, name: Str) -> [u8] {
   }
 }
 
-// Sends an order, and waits for the reply until the task is canceled, so that a late one is heard.
+// Sends an order, and waits for the reply until the task is canceled.
 // The reply has to name the device, or a wrong address could confirm the wrong section.
 pub fn exchange(device: Device, command: Command) -> Outcome {
   // The order goes out once at most, and only to this device.

@@ -4,6 +4,7 @@ import io
 import settings
 import sockets
 import system
+import ./calls { Calls }
 import ./devices
 import ./journal
 import ./mill { Mill }
@@ -24,6 +25,7 @@ claim never uses devices.exchange except [shutdown.deliver]
 claim never uses shutdown.deliver except [shutdown.run]
 claim never uses shutdown.tell except [shutdown.deliver]
 claim never uses shutdown.Inbox except [shutdown.tell, shutdown.await_news, shutdown.drain_inbox]
+claim never uses Calls.hang_up except [shutdown.hang_up_on_settled]
 claim never uses Sequencer.confirm except [shutdown.coordinate]
 claim never uses Sequencer.time_out except [shutdown.coordinate]
 

@@ -87,10 +87,11 @@ test "a silent section's smallest group is isolated, despite a late reply" {
     Plant.script("ISOLATE wet end", [:confirm_after(500ms)])
     run = run_command("mill.json")
     expect Plant.transcript()[2..] == ["1.0 STOP top", "2.0 ISOLATE wet end", "2.5 STOP dryer"]
+    expect Plant.hang_ups() == ["2.0 STOP top", "2.0 STOP top"]
+    expect Plant.history().has("STOPPED top")
     expect run.exit_code == 0
     expect without_times(run.stdout).ends_with("""
       group wet end: told to isolate, because top is silent
-      section top: late reply ignored
       group wet end: isolated
       section dryer: told to stop
       section dryer: stopped

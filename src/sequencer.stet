@@ -321,8 +321,16 @@ fn Sequencer.order_isolation(edit self, section: Size, group: Size) -> Order? {
   :isolate(group)
 }
 
-// Takes a reply, and returns false if it came too late to count. A reply to the first order still
-// counts during the retry, since the section has stopped either way.
+// Whether a reply to this order would count. One to the first order still does during the retry,
+// since the section has stopped either way.
+pub fn Sequencer.awaits(self, order: Order) -> Bool {
+  match order {
+    :stop(section, _) => @sections[section] is :ordered(_) | :retry_due
+    :isolate(group) => @switches[group] is :ordered
+  }
+}
+
+// Takes a reply, and returns false if it came too late to count.
 pub fn Sequencer.confirm(edit self, order: Order) -> Bool {
   claim result == match order {
     :stop(section, _) => (old @sections)[section] is :ordered(_) | :retry_due
@@ -347,13 +355,10 @@ pub fn Sequencer.confirm(edit self, order: Order) -> Bool {
       == if result and order == :isolate(group) { :confirmed } else { (old @switches)[group] }
   }
 
+  if not @awaits(order) { return false }
   match order {
-    :stop(section, _) => {
-      if @sections[section] is not :ordered(_) | :retry_due { return false }
-      @sections[section] = :stopped
-    }
+    :stop(section, _) => @sections[section] = :stopped
     :isolate(group) => {
-      if @switches[group] is not :ordered { return false }
       @switches[group] = :confirmed
       for member in @layout.groups[group] { @sections[member] = :isolated(group) }
     }
@@ -385,6 +390,9 @@ pub fn Sequencer.time_out(edit self, order: Order) -> Bool {
   }
 
   claim result == not identical(self, old self)
+
+  // So an order's timer can be dropped along with its connection.
+  claim if result { (old self).awaits(order) }
 
   match order {
     :stop(section, attempt) => {

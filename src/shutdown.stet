@@ -2,6 +2,7 @@
 // task of its own, which only reports back what happened.
 import queue
 import tasks
+import ./calls { Calls, OpenCalls }
 import ./devices
 import ./mill { Device, Mill }
 import ./sequencer { Order, Sequencer, ends_safe_or_in_alarm }
@@ -16,6 +17,7 @@ fn outbox(take request: queue.Request<Order>) -> queue.Response<Order> { Outbox.
 fn inbox(take request: queue.Request<News>) -> queue.Response<News> { Inbox.handle(request) }
 
 fn send(order: Order) {
+  Calls.open(order)
   if not queue.try_put(outbox, order) { panic("the outbox is open and has no limit") }
 }
 
@@ -43,7 +45,8 @@ pub fn run(mill: Mill, print: fn(take Text)) -> Sequencer {
   claim any coordinate returned last_known { identical(last_known, result) }
 
   with Outbox = queue.Queue<Order>.new(Size.largest()),
-      Inbox = queue.Queue<News>.new(Size.largest()) {
+      Inbox = queue.Queue<News>.new(Size.largest()),
+      Calls = OpenCalls.new() {
     tasks.cancel_when(
       () => coordinate(mill, text => print("{Clock.now()} {text}")),
       () => tasks.workers(max_tasks: tasks.unlimited, next_to_deliver, order => {
@@ -90,6 +93,11 @@ fn coordinate(mill: Mill, log: fn(Str)) -> Sequencer {
 
   claim identical(result.layout, mill.layout)
 
+  // It hangs up on what the latest news has settled before it gives another order.
+  claim before give_orders(_, _, _) {
+    after take_in_all returned _ { hang_up_on_settled returned _ }
+  }
+
   // The sequencer hears only of news that came through the inbox.
   claim before Sequencer.confirm(_, order) { has_arrived(:confirmed(order)) }
   claim before Sequencer.time_out(_, order) { has_arrived(:timed_out(order)) }
@@ -108,6 +116,7 @@ fn coordinate(mill: Mill, log: fn(Str)) -> Sequencer {
     if not sequencer.is_waiting() { return sequencer }
     :ok(batch) = await_news() else break
     take_in_all(edit sequencer, batch, mill, log)
+    hang_up_on_settled(sequencer)
   }
 
   // News that came just before the interruption is part of the last known state.
@@ -142,6 +151,15 @@ fn give_orders(edit sequencer: Sequencer, mill: Mill, log: fn(Str)) {
 
   prove if sequencer.is_finished() { sequencer.is_safe() or sequencer.has_alarm } by {
     ends_safe_or_in_alarm(sequencer)
+  }
+}
+
+fn hang_up_on_settled(sequencer: Sequencer) {
+  // No reply that would count is ever shut out.
+  claim before Calls.hang_up(order) { not sequencer.awaits(order) }
+
+  for order in Calls.wanted() {
+    if not sequencer.awaits(order) { Calls.hang_up(order) }
   }
 }
 
@@ -198,7 +216,9 @@ fn deliver(mill: Mill, order: Order) {
   claim await_reply called and await_timeout called
 
   device = recipient(mill, order)
-  _ = tasks.all(() => await_reply(device, order), () => await_timeout(device, order))
+  calls.hold(order, () => {
+    _ = tasks.all(() => await_reply(device, order), () => await_timeout(device, order))
+  })
 }
 
 fn await_reply(device: Device, order: Order) {

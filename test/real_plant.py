@@ -9,11 +9,12 @@ from asyncio.subprocess import PIPE
 
 
 class Plant:
-    """Confirms every order at once, apart from those in `ignored`."""
+    """Confirms every order at once, apart from those in `ignored`, and those in `held`, which wait
+    until every ignored order has had its retry and timed out."""
 
-    def __init__(self, feeders, groups=None, ignored=(), timeout_ms=60_000):
+    def __init__(self, feeders, groups=None, ignored=(), timeout_ms=60_000, held=()):
         self.feeders, self.groups = feeders, groups or {}
-        self.ignored, self.timeout_ms = set(ignored), timeout_ms
+        self.ignored, self.timeout_ms, self.held = set(ignored), timeout_ms, held
         self.orders, self.halted, self.out_of_turn = [], set(), []
         self.unanswered = {}
 
@@ -31,6 +32,8 @@ class Plant:
             except ConnectionError:
                 pass
         else:
+            if order in self.held:
+                await asyncio.sleep(3 * self.timeout_ms / 1000)
             self.halted |= members
             writer.write(f"{'STOPPED' if word == 'STOP' else 'ISOLATED'} {name}\r\n".encode())
         writer.close()
@@ -138,6 +141,33 @@ async def stops_a_very_large_machine():
     assert "ISOLATE all" not in plant.orders
 
 
+def cpu_seconds_of_finished_runs():
+    usage = resource.getrusage(resource.RUSAGE_CHILDREN)
+    return usage.ru_utime + usage.ru_stime
+
+
+async def expect_no_delay_from_silent_lines(lines, halls):
+    """The first section of every line is silent. Each hall is a group of lines that shares a reel
+    with a separate chain, so they all wait for that. The chain needs nothing from them."""
+    feeders = {name: line[i - 1:i] if i else [] for line in lines for i, name in enumerate(line)}
+    feeders |= {**chain(200), "reel": ["s199"]}
+    groups = {f"hall {number}": members + ["reel"] for number, members in enumerate(halls)}
+    plant = Plant(feeders, groups, [f"STOP {line[0]}" for line in lines], 500, held=["STOP s0"])
+    before = cpu_seconds_of_finished_runs()
+    await plant.start()
+    await plant.finish(0)
+    assert len(plant.halted) == len(feeders)
+
+    # No order goes out while it computes. CPU time shows that, however busy this machine is.
+    seconds = cpu_seconds_of_finished_runs() - before
+    assert seconds < 8, f"{len(lines)} lines in {len(halls)} halls took {seconds:.0f} s of CPU time"
+
+
+async def keeps_pace_while_a_large_group_waits():
+    lines = [[f"s{line}.{i}" for i in range(10)] for line in range(300)]
+    await expect_no_delay_from_silent_lines(lines, [sum(lines, [])])
+
+
 _, most_files = resource.getrlimit(resource.RLIMIT_NOFILE)
 resource.setrlimit(resource.RLIMIT_NOFILE, (min(most_files, 4096), most_files))
 for check in [
@@ -147,5 +177,6 @@ for check in [
     outlasts_a_reader_that_stalls_and_then_leaves,
     isolates_when_silent_sections_have_used_up_its_files,
     stops_a_very_large_machine,
+    keeps_pace_while_a_large_group_waits,
 ]:
     asyncio.run(asyncio.wait_for(check(), 50))

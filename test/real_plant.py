@@ -3,6 +3,7 @@
 import asyncio
 import json
 import os
+import random
 import resource
 import signal
 from asyncio.subprocess import PIPE
@@ -168,6 +169,17 @@ async def keeps_pace_while_a_large_group_waits():
     await expect_no_delay_from_silent_lines(lines, [sum(lines, [])])
 
 
+async def keeps_pace_however_the_sections_are_grouped():
+    rng = random.Random(1)
+    for hall_count in [1, 2, 30, 300]:
+        length = rng.choice([3, 5, 10])
+        lines = [[f"s{line}.{i}" for i in range(length)] for line in range(3000 // length)]
+        halls = [sum(lines[number::hall_count], []) for number in range(hall_count)]
+        for members in halls:
+            rng.shuffle(members)
+        await expect_no_delay_from_silent_lines(lines, halls)
+
+
 _, most_files = resource.getrlimit(resource.RLIMIT_NOFILE)
 resource.setrlimit(resource.RLIMIT_NOFILE, (min(most_files, 4096), most_files))
 for check in [
@@ -178,5 +190,6 @@ for check in [
     isolates_when_silent_sections_have_used_up_its_files,
     stops_a_very_large_machine,
     keeps_pace_while_a_large_group_waits,
+    keeps_pace_however_the_sections_are_grouped,
 ]:
     asyncio.run(asyncio.wait_for(check(), 50))

@@ -113,10 +113,10 @@ fn check(file: MillFile) -> Mill {
 
   sections = upstream_first(file.sections)
   numbers = number_names("section", sections.map(section => section.name))
-  layout = Layout {
+  layout = Layout(
     feeders: sections.map(section => feeders_of(section, numbers)),
     groups: file.groups.map(group => members_of(group, numbers)),
-  }
+  )
 
   mill = Mill {
     layout,

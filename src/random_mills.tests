@@ -47,7 +47,7 @@ fn random_stand_ins(edit rng: random.Rng, count: Int, first_port: Int) -> List<S
 
 fn random_story(edit rng: random.Rng) -> Story {
   drawn = random_layout(edit rng)
-  layout = Layout { ..drawn, groups: drawn.groups.filter(members => not members.is_empty()) }
+  layout = Layout(drawn.feeders, drawn.groups.filter(members => not members.is_empty()))
   controllers = random_stand_ins(edit rng, layout.feeders.size, 7100)
   switches = random_stand_ins(edit rng, layout.groups.size, 7200)
   last_second = if rng.below(3) == 0 { rng.below(500) } else { longest_run }

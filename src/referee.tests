@@ -203,5 +203,5 @@ pub fn random_layout(edit rng: random.Rng) -> Layout {
   size = 1 + rng.below(7)
   feeders = List.filled_by(size, section => random_subset(edit rng, section, 3))
   groups = List.filled_by(rng.below(9), _ => random_subset(edit rng, size, 2))
-  Layout { feeders, groups }
+  Layout(feeders, groups)
 }

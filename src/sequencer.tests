@@ -18,13 +18,13 @@ fn Sequencer.miss_both(edit self, section: Size) {
 
 // Returns a sequencer that has given its first orders.
 fn started(feeders: List<List<Size>>, groups: List<List<Size>> = []) -> Sequencer {
-  var sequencer = Sequencer.new(Layout { feeders, groups })
+  var sequencer = Sequencer.new(Layout(feeders, groups))
   _ = sequencer.orders()
   sequencer
 }
 
 test "independent sections are told together, and a merge waits for both" {
-  var sequencer = Sequencer.new(Layout { feeders: [[], [], [0, 1]], groups: [] })
+  var sequencer = Sequencer.new(Layout(feeders: [[], [], [0, 1]], groups: []))
   expect sequencer.orders() == [:stop(0, :first), :stop(1, :first)]
   sequencer.answer(1)
   expect sequencer.orders() == []

@@ -16,6 +16,9 @@ test "a file that can't be sequenced is refused" {
     (mill_file([section("a", ms: 0)]), "must be at least 1"),
     (mill_file([section("")]), "must be printable"),
     (mill_file([section("a ")]), "must be printable"),
+    (mill_file([section("a\u{a0}")]), "must be printable"),
+    (mill_file([section("\u{3000}")]), "must be printable"),
+    (mill_file([wire], [group("\u{2009}g", ["wire"])]), "must be printable"),
     (mill_file([section("a\nSTOP b")]), "must be printable"),
     (mill_file([wire], [group("g", [])]), "group g has no sections"),
     (mill_file([wire], [group("g", ["a"])]), "group g names a, which isn't a section"),

@@ -4,6 +4,7 @@ import graph
 import json { Json }
 import settings
 import system
+import unicode
 import ./layout { Layout }
 
 // A name is sent as part of a line, so it can't hold a line break.
@@ -11,7 +12,9 @@ type Name = Text where is_name(it), "must be printable, and not empty or padded 
 type Milliseconds = Int where it >= 1, "must be at least 1"
 
 fn is_name(text: Str) -> Bool {
-  not text.is_empty() and text == text.trim() and not text.chars.any(c => c.is_unsafe_to_print())
+  not text.is_empty()
+    and text == unicode.trim(text)
+    and not text.chars.any(c => c.is_unsafe_to_print())
 }
 
 // `fed_by` has no default, since a section that left it out by mistake would be stopped first.

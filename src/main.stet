@@ -35,6 +35,12 @@ fn main() -> u8 {
     any mill.check returned made { identical(made, used) }
   }
 
+  // It's stopped only once, and the exit code comes from that run.
+  claim shutdown.run.calls.size <= 1
+  claim if stop_machine called {
+    any stop_machine returned code { code == result }
+  }
+
   _ = cli.read<mill.Options>("webstop") catch e { return cli.report(e) }
   machine = mill.load() catch e {
     return match e {

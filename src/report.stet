@@ -19,6 +19,9 @@ pub fn verdict(sequencer: Sequencer) -> Verdict {
 }
 
 pub fn text(mill: Mill, sequencer: Sequencer) -> Text {
+  // The last line is the verdict.
+  claim result.ends_with(verdict(sequencer).message)
+
   var report = "\n"
   for section, status in sequencer.sections {
     report.add("{mill.controllers[section].name}: {describe(status, mill)}\n")

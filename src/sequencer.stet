@@ -22,7 +22,8 @@ pub type Switch = unused | ordered | confirmed | unconfirmed
 
 pub type Order = stop(section: Size, attempt: Attempt) | isolate(group: Size)
 
-pub type Sequencer {
+// It can't be copied, so no caller can go back to an earlier state.
+pub unique type Sequencer {
   pub readonly layout: Layout,
   pub readonly sections: List<Status>,
   pub readonly switches: List<Switch>,

@@ -42,6 +42,7 @@ pub fn run(mill: Mill, print: fn(take Text)) -> Sequencer {
 
   claim before deliver(used, _) { identical(used, mill) }
   claim before coordinate(used, _) { identical(used, mill) }
+  claim coordinate.calls.size == 1
   claim any coordinate returned last_known { identical(last_known, result) }
 
   with Outbox = queue.Queue<Order>.new(Size.largest()),
@@ -91,6 +92,8 @@ fn coordinate(mill: Mill, log: fn(Str)) -> Sequencer {
     give_orders returned _ and after take_in_all returned _ { give_orders returned _ }
   }
 
+  // One sequencer sees the run through, so no order or alarm is forgotten.
+  claim Sequencer.new.calls.size == 1
   claim identical(result.layout, mill.layout)
 
   // It hangs up on what the latest news has settled before it gives another order.

@@ -10,7 +10,8 @@ that can safely be cut off with it is isolated. If that can't be done, webstop r
     python3 demo/plant.py press &    # stand-in devices for ten seconds, with a silent press
     sleep 1; tmp/main demo/mill.json
 
-It prints a timed log as it goes, in which an alarm is a line with `ALARM:`, and then a report:
+It prints a timed log as it goes, in which an alarm is a line with `ALARM:` right after its time. (Later
+in a line, that may be a device's own words.) Then comes a report, whose last line is the verdict:
 
     top wire: stopped
     bottom wire: stopped

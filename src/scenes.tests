@@ -73,6 +73,16 @@ test "anything but the section's own whole acknowledgment is a miss, and gets a 
   })
 }
 
+test "a device's own words don't start a line of the log" {
+  with_machine(() => {
+    Plant.script("STOP top", [:send("ALARM: drive fault\rALARM: hot\nALARM: hot\n")])
+    run = run_command("mill.json")
+    lines = without_times(run.stdout).lines()
+    expect lines.has("section top: unexpected reply: ALARM: drive fault\u{fffd}ALARM: hot")
+    expect run.exit_code == 0 and not lines.any(line => line.starts_with("ALARM"))
+  })
+}
+
 test "a reply to the first order counts during the retry" {
   with_machine(() => {
     Plant.script("STOP top", [:confirm_after(1500ms), :ignore])

@@ -3,14 +3,22 @@
 ## Open questions for the owner
 1. **Should a smaller group be waited for?** When a section's retry runs out, the command takes the
    smallest group that respects the ordering at that moment. It doesn't leave the silent section
-   powered in the hope that a smaller group will qualify later.
+   powered in the hope that a smaller group will qualify later. So a group of the whole machine is
+   cut even if a group of two would have qualified 50 ms later.
 2. **Is it an alarm when no group qualifies yet?** If one will qualify as soon as other sections
    answer, the command waits for them. It raises the alarm as soon as it's clear that none will.
 3. **Should a failed isolation be tried again, or a larger group be tried?** The spec's one retry is
-   read as being for stop orders. A switch gets one order, and then the alarm is raised.
+   read as being for stop orders. A switch gets one order, and then the alarm is raised. A section
+   that goes silent later still takes that group if it's the smallest, and so stays powered even if
+   another group qualifies. Nor is a switch dialed again if it refuses the connection.
 4. **Should a late reply count when there's no group to isolate?** It doesn't. Once the retry has
    run out, the command hangs up, so what that section feeds is not told to stop. Nor does the log
    show the late reply. Listening for one would hold connections that the next order may need.
+5. **Should a silent section wait for an isolation that's already under way and covers it?** It
+   doesn't. It chooses its own group, so a second group may be cut that wasn't needed.
+6. **Does an alarm need a channel of its own?** It's only a line of the log, and the exit code. If the
+   log can't be written, the alarm shows on standard error only when the run ends. If the log's reader
+   stalls, the command waits for it, and gives no exit code until then.
 
 ## Rules that must always hold
 1. No section is told to stop until everything that feeds it is confirmed stopped or isolated.
@@ -25,8 +33,7 @@
 
 ## Other rules
 - After an alarm, every section that can still be stopped in order is stopped.
-- Each silent section chooses its own group. Two that choose the same group share one order, and
-  its outcome.
+- Two silent sections that choose the same group share one order, and its outcome.
 - After a failed isolation, a silent section goes on waiting while another section could still go
   silent, and so have a group cut off what's in its way.
 - A group's size is the number of sections that it lists, whether or not they've stopped.
@@ -38,9 +45,15 @@
 - The report lists the sections upstream first.
 - A connection is held only while a reply on it would count, and is closed before the next order is
   dialed. The command exits once nothing is left to wait for.
-- A slow reader of the output never delays an order. If the output can't be written, the shutdown goes
-  on, the rest is printed to standard error at the end, and the exit code still gives the verdict.
-- After a signal, the reader has 5 seconds to take the report. Then the signal ends the command.
+- Each open connection takes one of the process's open files. An order that finds none free is a miss.
+- A reply counts when it's read. If the command is suspended past a timeout while many replies
+  arrive, some of those count as misses.
+- A slow reader of standard output never delays an order. If the output can't be written, the shutdown
+  goes on, the rest is printed to standard error at the end, and the exit code still gives the verdict.
+- Stet itself warns once on standard error when a host's name doesn't resolve or open files run out.
+  If standard error is stalled, that warning can hold up every order for a quarter of a second.
+- After a signal, the reader has 5 seconds to take the report. Then the signal ends the command, with
+  no report or verdict. A second Ctrl-C ends it sooner, and SIGQUIT does so at once.
 - Nothing is remembered between runs. A second run starts again from the first sections, so a
   controller that has already stopped should confirm again.
 - The log trails the orders, so a run that's killed outright may have sent orders that it doesn't show.

@@ -69,18 +69,20 @@ and timeouts:
 
 **The loop and the messages** (src/shutdown.stet, src/devices.stet, src/main.stet):
 - Each order that's decided on is queued, and no other is. The loop never waits while one is due, even
-  after an alarm, so no section waits for one that it doesn't depend on.
+  after an alarm.
 - An order that's taken from the queue is written at most once, as the right line, and only its own
   device's address is dialed. Nothing else uses the network.
 - It counts as confirmed only if the exact reply was read after it was sent, and as missed only once a
   wait for that device's timeout has ended. Every such reply and timeout is queued, and all that the
   loop takes from that queue reaches the decisions, even at an interruption.
+- The loop never hangs up on an order whose reply or timeout would still count.
 - The loop looks for an interruption after each wait, and queues no order once it has seen one.
-- A run that ends without an interruption ends safe or in an alarm, and the exit code is that verdict.
+- The shutdown runs once. If it ends without an interruption, it ends safe or in an alarm. The exit code
+  and the report's last line are its verdict.
 
 These proofs stop at Stet's library. They don't show that a queue hands over each item once, that a
 sleep lasts its time, or that a signal cancels the tasks. Nor do they cover the one-line functions in
-src/shutdown.stet that call those.
+src/shutdown.stet that call those, or src/calls.stet, which does the hanging up.
 
 ## What's checked at run time
 That each section is numbered after all that feeds it, and that there's a device for each section and
@@ -89,10 +91,13 @@ group. Both are checked once, before any order is sent.
 ## What's only tested
 - That "no group qualifies" is raised as soon as it's clear, and not just by the end of the run. A
   separate referee predicts each alarm and status on random machines, after failed isolations too.
-- That a queued order really goes out, that its timer runs for the right time, and that every run ends.
+- That a queued order goes out at once, so that no section waits for one that it doesn't depend on.
+- That an order's timer runs for the right time, and that every run ends.
+- That a connection closes just when its reply stops counting, and before the next order needs the room.
 - That an order which is queued or still connecting when a signal comes is never sent.
 - Parsing and refusing the mill's file, the log, and the wording of the report.
 
-For those last three, the whole command runs against a simulated plant. That includes lost replies and
+For all but the first, the whole command runs against a simulated plant. That includes lost replies and
 races, and random mills in which each device has its own port and timeout. The built program is also run
-on real sockets, with 3,000 sections, with signals, and with a reader that stalls or leaves.
+on real sockets: with 3,000 sections, with many of them waiting for large groups, with few open files
+allowed, with signals, and with a reader that stalls or leaves.

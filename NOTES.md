@@ -45,6 +45,8 @@
 - The report lists the sections upstream first.
 - A connection is held only while a reply on it would count, and is closed before the next order is
   dialed. The command exits once nothing is left to wait for.
+- If hundreds of silent sections each wait on the last one's group, deciding takes longer: about 30 ms
+  a step for 1,500 of them, during which no order goes out.
 - Each open connection takes one of the process's open files. An order that finds none free is a miss.
 - A reply counts when it's read. If the command is suspended past a timeout while many replies
   arrive, some of those count as misses.

@@ -45,6 +45,7 @@ pub shared port Plant = FakePlant {
   note_reply,
   note_hang_up,
   transcript,
+  timeline,
   hang_ups,
   history,
 }
@@ -52,6 +53,7 @@ pub shared port Plant = FakePlant {
 pub type FakePlant {
   scripts: Map<Text, List<Reaction>> = Map(),
   orders: List<Text> = [],
+  arrivals: List<(Int, Text)> = [],
   abandoned: List<Text> = [],
   lines: List<Text> = [],
   began: MonotonicTime? = none,
@@ -69,13 +71,21 @@ pub fn FakePlant.receive(edit self, order: Str, port: net.Port, now: MonotonicTi
   @began = @began else now
   place = if port == shared_port { "" } else { " at {port}" }
   @orders.push("{@stamp(now)} {order}{place}")
+  @arrivals.push((rounded_ms(@elapsed(now)), order))
   edit reactions = @scripts.get_or_insert(order, [])
   if reactions.is_empty() { :confirm_after(100ms) } else { reactions.remove(0) }
 }
 
-fn FakePlant.stamp(self, now: MonotonicTime) -> Text {
+// To the nearest 10 ms, since a simulated connection takes about one.
+pub fn rounded_ms(time: Duration) -> Int { (time.ms() + 5) / 10 * 10 }
+
+fn FakePlant.elapsed(self, now: MonotonicTime) -> Duration {
   began = @began else panic("an order has arrived")
-  (F64((now - began).ms()) / 1000.0).to_fixed(1)
+  now - began
+}
+
+fn FakePlant.stamp(self, now: MonotonicTime) -> Text {
+  (F64(@elapsed(now).ms()) / 1000.0).to_fixed(1)
 }
 
 pub fn FakePlant.note_reply(edit self, reply: Str) { @lines.push(reply) }
@@ -89,6 +99,11 @@ pub fn FakePlant.history(self) -> List<Text> { @lines }
 
 // Every order that has arrived, with its time in seconds since the first, and any port of its own.
 pub fn FakePlant.transcript(self) -> List<Text> { @orders.sorted() }
+
+// Every order that has arrived, with its time in milliseconds since the first.
+pub fn FakePlant.timeline(self) -> List<Text> {
+  @arrivals.sorted().map(((ms, order)) => "{ms} {order}")
+}
 
 // Every order whose connection the command closed before its reply, with the time of that.
 pub fn FakePlant.hang_ups(self) -> List<Text> { @abandoned.sorted() }

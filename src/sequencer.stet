@@ -142,6 +142,22 @@ pub spec fn Sequencer.has_nothing_due(self) -> Bool {
   every section in 0..@sections.size { not @is_due(section) }
 }
 
+// Whether each silent section that a working switch could cut off has a switch at work on it.
+pub spec fn Sequencer.leaves_none_powered(self) -> Bool {
+  every section in 0..@sections.size {
+    if @sections[section] is :silent | :isolating(_) | :stranded {
+      (any group in 0..@switches.size {
+        is_member(@layout, group, section) and @switches[group] is :ordered
+      })
+        or every group in 0..@switches.size {
+          not is_member(@layout, group, section)
+            or not safe_to_cut(@layout, @sections, group)
+            or @switches[group] is :unconfirmed
+        }
+    }
+  }
+}
+
 // Whether no order is due and none is out, so that nothing more can happen.
 pub spec fn Sequencer.is_finished(self) -> Bool {
   @has_nothing_due()

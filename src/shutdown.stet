@@ -113,6 +113,9 @@ fn coordinate(mill: Mill, log: fn(Str)) -> Sequencer {
   // Unless it's interrupted, it ends with the machine safe or the alarm raised.
   claim result.is_safe() or result.has_alarm or was_interrupted()
 
+  // An alarm is no reason to end while a silent section could still be cut off.
+  claim (result.leaves_none_powered() and not result.is_waiting()) or was_interrupted()
+
   var sequencer = Sequencer.new(mill.layout)
   while not is_interrupted() {
     give_orders(edit sequencer, mill, log)
@@ -135,6 +138,9 @@ fn give_orders(edit sequencer: Sequencer, mill: Mill, log: fn(Str)) {
   claim after Sequencer.next_order returned some(order) { send(order) called }
   claim sequencer.has_nothing_due()
   claim sequencer.is_waiting() or sequencer.is_safe() or sequencer.has_alarm
+
+  // No silent section stays powered for want of an order, however many switches have failed.
+  claim sequencer.leaves_none_powered()
 
   for section, controller in mill.controllers {
     invariant every done in 0..section { not sequencer.is_due(done) }

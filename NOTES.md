@@ -7,16 +7,12 @@
    cut even if a group of two would have qualified 50 ms later.
 2. **Is it an alarm when no group qualifies yet?** If one will qualify as soon as other sections
    answer, the command waits for them. It raises the alarm as soon as it's clear that none will.
-3. **Should a failed isolation be tried again, or a larger group be tried?** The spec's one retry is
-   read as being for stop orders. A switch gets one order, and then the alarm is raised. A section
-   that goes silent later still takes that group if it's the smallest, and so stays powered even if
-   another group qualifies. Nor is a switch dialed again if it refuses the connection.
-4. **Should a late reply count when there's no group to isolate?** It doesn't. Once the retry has
+3. **Should a late reply count when there's no group to isolate?** It doesn't. Once the retry has
    run out, the command hangs up, so what that section feeds is not told to stop. Nor does the log
    show the late reply. Listening for one would hold connections that the next order may need.
-5. **Should a silent section wait for an isolation that's already under way and covers it?** It
+4. **Should a silent section wait for an isolation that's already under way and covers it?** It
    doesn't. It chooses its own group, so a second group may be cut that wasn't needed.
-6. **Does an alarm need a channel of its own?** It's only a line of the log, and the exit code. If the
+5. **Does an alarm need a channel of its own?** It's only a line of the log, and the exit code. If the
    log can't be written, the alarm shows on standard error only when the run ends. If the log's reader
    stalls, the command waits for it, and gives no exit code until then.
 
@@ -24,18 +20,26 @@
 1. No section is told to stop until everything that feeds it is confirmed stopped or isolated.
 2. A section that misses its acknowledgment is told exactly once more.
 3. Power is cut only for a section that missed both, and only to the smallest listed group that
-   holds it and that nothing unconfirmed feeds from outside.
-4. A late reply changes nothing.
-5. The machine is reported safe only if every section is confirmed stopped or isolated, and never
-   after an alarm.
-6. A section never waits for one that it doesn't depend on, and every run ends, safe or in an alarm.
-7. An interrupted run gives no more orders, and reports each section's last known state.
+   holds it and qualifies. A group qualifies if nothing unconfirmed feeds it from outside, and it
+   hasn't failed. It has failed once its switch's timeout has run out.
+4. A silent section never goes without a group while one that holds it qualifies. If its group fails,
+   it takes the next at once, and gets no more stop orders.
+5. No switch is ordered twice, even if it refused the connection.
+6. A late reply changes nothing.
+7. The machine is reported safe only if every section is confirmed stopped or isolated, and never
+   after an alarm. Each failed switch raises one at once, even if another group then does its job.
+8. A section never waits for one that it doesn't depend on, and every run ends, safe or in an alarm.
+9. An interrupted run gives no more orders, and reports each section's last known state.
 
 ## Other rules
 - After an alarm, every section that can still be stopped in order is stopped.
 - Two silent sections that choose the same group share one order, and its outcome.
-- After a failed isolation, a silent section goes on waiting while another section could still go
-  silent, and so have a group cut off what's in its way.
+- A section that was given up on is reported as `silent, isolation of G unconfirmed` if it's in a
+  failed group. G is the smallest of those, or the first listed on a tie, even if it was ordered for
+  another section. Otherwise it's `silent, no group qualifies`.
+- At an interruption, a silent section is reported with the group that it's relying on as unconfirmed.
+  If it has none, it's `silent, waiting for a group`. That includes one whose retry or switch timed
+  out in the same instant as the signal.
 - A group's size is the number of sections that it lists, whether or not they've stopped.
 - Until a group's isolation is confirmed, its other sections still get their stop orders in turn.
   Afterward they get none, and are all reported as isolated.

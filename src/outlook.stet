@@ -10,12 +10,14 @@ spec fn may_be_told(layout: Layout, sections: [Status], hope: [Bool], section: I
     and every feeder in layout.feeders[section] { hopeful(hope, feeder) }
 }
 
-spec fn may_qualify(layout: Layout, hope: [Bool], group: Int) -> Bool {
-  0 <= group < layout.groups.size and every member in layout.groups[group] {
-    every feeder in layout.feeders[member] {
-      hopeful(hope, feeder) or layout.groups[group].has(feeder)
+spec fn may_qualify(layout: Layout, switches: [Switch], hope: [Bool], group: Int) -> Bool {
+  0 <= group < layout.groups.size
+    and not has_failed(switches, group)
+    and every member in layout.groups[group] {
+      every feeder in layout.feeders[member] {
+        hopeful(hope, feeder) or layout.groups[group].has(feeder)
+      }
     }
-  }
 }
 
 spec fn may_be_cut(
@@ -25,10 +27,11 @@ spec fn may_be_cut(
   hope: [Bool],
   group: Int,
 ) -> Bool {
-  may_qualify(layout, hope, group) and group < switches.size and match switches[group] {
+  may_qualify(layout, switches, hope, group) and group < switches.size and match switches[group] {
     :ordered => true
     :unused => any member in layout.groups[group] {
-      sections.get(member) is some(:silent) or may_be_told(layout, sections, hope, member)
+      sections.get(member) is some(:silent | :isolating(_))
+        or may_be_told(layout, sections, hope, member)
     }
     :confirmed | :unconfirmed => false
   }
@@ -52,9 +55,9 @@ spec fn covers_future(
     }
 }
 
-spec fn is_hopeless(layout: Layout, hope: [Bool], section: Int) -> Bool {
+spec fn is_hopeless(layout: Layout, switches: [Switch], hope: [Bool], section: Int) -> Bool {
   every group in 0..layout.groups.size {
-    not (is_member(layout, group, section) and may_qualify(layout, hope, group))
+    not (is_member(layout, group, section) and may_qualify(layout, switches, hope, group))
   }
 }
 
@@ -64,8 +67,7 @@ spec fn is_within(some_hope: [Bool], more_hope: [Bool]) -> Bool {
 }
 
 // Says which sections could still end up confirmed. Any section that gets an order may answer it,
-// or may go silent and call for one of its groups. That can cut off a section whose own switch has
-// failed, so silence has to count as a way forward too.
+// or may go silent and call for its groups, one after another as their switches fail.
 fn Sequencer.best_case(self) -> List<Bool> {
   claim covers_future(@layout, @sections, @switches, result) and is_within(result, @hope)
   claim terminates
@@ -140,7 +142,7 @@ fn Sequencer.may_isolate(self, group: Size, reached: [Bool]) -> Bool {
   is_wanted = match @switches[group] {
     :ordered => true
     :unused => @layout.groups[group].any(member => {
-      @sections[member] is :silent or @may_answer(member, reached)
+      @sections[member] is :silent | :isolating(_) or @may_answer(member, reached)
     })
     :confirmed | :unconfirmed => false
   }

@@ -7,7 +7,7 @@ import server/scenarios { CommandResult, start_command, wait }
 import ./layout { Layout }
 import ./plant { FakePlant, Plant, Reaction, group, mill_file, section, with_mill_on }
 import ./referee { Referee, random_layout }
-import ./sequencer { Order, Status }
+import ./sequencer { Order }
 
 with scenarios, Plant = FakePlant.new()
 
@@ -76,13 +76,16 @@ fn Story.file(self, edit rng: random.Rng) -> Text {
   mill_file(sections, groups)
 }
 
-fn Story.wording(self, status: Status) -> Text {
-  match status {
+fn Story.wording(self, referee: Referee, section_number: Size) -> Text {
+  match referee.status(section_number) {
     :running => "not told to stop"
     :ordered(_) | :retry_due => "told to stop, unconfirmed"
     :silent => "silent, waiting for a group"
     :isolating(number) => "silent, isolation of {@switches[number].name} unconfirmed"
-    :stranded => "silent, no group qualifies"
+    :stranded => match referee.blamed_group(section_number) {
+      some(number) => "silent, isolation of {@switches[number].name} unconfirmed"
+      none => "silent, no group qualifies"
+    }
     :stopped => "stopped"
     :isolated(number) => "isolated by {@switches[number].name}"
   }
@@ -138,7 +141,7 @@ fn Story.forecast(self) -> Forecast? {
     hang_ups: hang_ups.sorted(),
     report: List.filled_by(
       @controllers.size,
-      number => "{@controllers[number].name}: {@wording(referee.status(number))}",
+      number => "{@controllers[number].name}: {@wording(referee, number)}",
     ),
     exit_code: if referee.has_alarm() { 1 } else if referee.is_safe() { 0 } else { 3 },
   }

@@ -13,7 +13,7 @@ pub type Referee {
   cut_orders: Set<Size> = Set(),
   cuts_awaited: Set<Size> = Set(),
   cuts_failed: Set<Size> = Set(),
-  choices: Map<Size, Size> = Map(),  // Each silent section's group, once one has qualified.
+  choices: Map<Size, Size> = Map(),  // Each silent section's group, until that fails.
   stranded: Set<Size> = Set(),
 }
 
@@ -38,7 +38,7 @@ fn Referee.qualifying(self, section: Size) -> List<Size> {
       @upstream(member).all(other => @confirmed.has(other) or members.has(other))
     })
 
-    if members.has(section) and keeps_order { groups.push(group) }
+    if members.has(section) and keeps_order and not @cuts_failed.has(group) { groups.push(group) }
   }
 
   groups.sorted_by(group => (@layout.groups[group].size, group))
@@ -100,11 +100,14 @@ pub fn Referee.see_reply(edit self, order: Order) {
 pub fn Referee.see_timeout(edit self, order: Order) {
   match order {
     :stop(section, _) => @misses[section] += 1
-    :isolate(group) => if @cuts_awaited.swap_remove(group) { @cuts_failed.add(group) }
+    :isolate(group) => if @cuts_awaited.swap_remove(group) {
+      @cuts_failed.add(group)
+      @choices.retain((_, chosen) => chosen != group)
+    }
   }
 }
 
-// A silent section takes the smallest group as soon as one qualifies, and keeps it.
+// A silent section takes the smallest group as soon as one qualifies, and keeps it unless it fails.
 fn Referee.choose_groups(edit self) {
   for section in 0..@stop_orders.size {
     if not @is_silent(section) or @choices.has(section) { continue }
@@ -119,7 +122,10 @@ fn Referee.expect_nothing_due(self) {
     expect @stop_orders[section] == min(@misses[section] + 1, 2)
   }
 
-  for _, group in @choices { expect @cut_orders.has(group) }
+  for section, group in @choices {
+    expect @cut_orders.has(group)
+    expect @confirmed.has(section) or @cuts_awaited.has(group)
+  }
 }
 
 // Checks that no alarm came too soon: a section that was given up on never does get a group.
@@ -129,13 +135,13 @@ fn Referee.expect_stranded_truly(self) {
   }
 }
 
-// Confirms what this section's turn would bring about, if every order were answered. After a failed
-// isolation, any of its groups might be the one that gets around that.
+// Confirms what this section's turn would bring about, if every order were answered.
 fn Referee.imagine_turn(edit self, section: Size) {
   if not @confirmed.has_all(@upstream(section)) { return }
-  groups = @qualifying(section).filter(group => not @cuts_failed.has(group))
-  tried = if not @cuts_failed.is_empty() { groups.size } else { Int(@is_silent(section)) }
-  for group in groups.first_items(tried) { @confirmed.extend(@layout.groups[group]) }
+  if @is_silent(section) and @qualifying(section).first() is some(group) {
+    @confirmed.extend(@layout.groups[group])
+  }
+
   if @misses[section] < 2 { @confirmed.add(section) }
 }
 
@@ -174,6 +180,13 @@ pub fn Referee.status(self, section: Size) -> Status {
     (_, 1) => :ordered(:retry)
     else => :silent
   }
+}
+
+// The group that the report names for a section that was given up on.
+pub fn Referee.blamed_group(self, section: Size) -> Size? {
+  @cuts_failed.keys()
+    .filter(group => @layout.groups[group].has(section))
+    .min_by(group => (@layout.groups[group].size, group))
 }
 
 pub fn Referee.has_alarm(self) -> Bool { @cuts_failed.size + @stranded.size > 0 }

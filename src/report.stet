@@ -1,6 +1,6 @@
 // Words the end of a run: each section's last known state, and whether the machine is safe.
 import ./mill { Mill }
-import ./sequencer { Sequencer, Status }
+import ./sequencer { Sequencer }
 
 pub table Verdict | exit_code: u8 | message: Str {
   safe            | 0             | "SAFE: every section is stopped or isolated"
@@ -23,21 +23,28 @@ pub fn text(mill: Mill, sequencer: Sequencer) -> Text {
   claim result.ends_with(verdict(sequencer).message)
 
   var report = "\n"
-  for section, status in sequencer.sections {
-    report.add("{mill.controllers[section].name}: {describe(status, mill)}\n")
+  for section, controller in mill.controllers {
+    report.add("{controller.name}: {describe(section, sequencer, mill)}\n")
   }
 
   report + verdict(sequencer).message
 }
 
-fn describe(status: Status, mill: Mill) -> Text {
-  match status {
+fn describe(section: Size, sequencer: Sequencer, mill: Mill) -> Text {
+  match sequencer.sections[section] {
     :running => "not told to stop"
     :ordered(_) | :retry_due => "told to stop, unconfirmed"
     :silent => "silent, waiting for a group"
-    :isolating(group) => "silent, isolation of {mill.switches[group].name} unconfirmed"
-    :stranded => "silent, no group qualifies"
+    :isolating(group) => unconfirmed(group, mill)
+    :stranded => match sequencer.smallest_failed_group(section) {
+      some(group) => unconfirmed(group, mill)
+      none => "silent, no group qualifies"
+    }
     :stopped => "stopped"
     :isolated(group) => "isolated by {mill.switches[group].name}"
   }
+}
+
+fn unconfirmed(group: Size, mill: Mill) -> Text {
+  "silent, isolation of {mill.switches[group].name} unconfirmed"
 }

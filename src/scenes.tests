@@ -124,15 +124,19 @@ test "an unconfirmed isolation is an alarm" {
   with_machine(() => {
     Plant.script("STOP top", [:ignore, :ignore])
     Plant.script("ISOLATE wet end", [:confirm_after(2100ms)])
+    Plant.script("ISOLATE all", [:confirm_after(2100ms)])
     expect_alarm(run_command("mill.json"), """
       ALARM: group wet end didn't confirm its isolation in 2s
+      group all: told to isolate, because top is silent
+      ALARM: group all didn't confirm its isolation in 2s
+      ALARM: section top is silent, and no group qualifies
 
       top: silent, isolation of wet end unconfirmed
       bottom: stopped
       press: not told to stop
       dryer: not told to stop
       """)
-    expect Plant.transcript()[2..] == ["1.0 STOP top", "2.0 ISOLATE wet end"]
+    expect Plant.transcript()[2..] == ["1.0 STOP top", "2.0 ISOLATE wet end", "4.0 ISOLATE all"]
   })
 }
 
@@ -267,13 +271,16 @@ fn expect_no_harm(run: CommandResult) {
   for at, line in history {
     before = halted(history[..at])
 
-    // Only the dryer has no smaller group. Its orders may never have reached the plant.
+    // Only the dryer has no smaller group, unless the wet end's switch has failed. The orders that
+    // show that may never have reached the plant.
     if line == "ISOLATE all" {
-      expect before.has("press")
-
-      // The log trails the orders, so a kill can cut it short.
-      was_killed = run.exit_code == 137
-      if not was_killed { expect output.count("section dryer: no acknowledgment") == 2 }
+      expect before.has("bottom")
+      (earlier, rest) = output.cut_text("group all: told to isolate")
+      if rest is none {
+        expect run.exit_code == 137  // The log trails the orders, so a kill can cut it short.
+      } else if not earlier.contains("ALARM: group wet end") {
+        expect before.has("press") and earlier.count("section dryer: no acknowledgment") == 2
+      }
     }
 
     expect history.count(other => other == line) <= if line.starts_with("STOP") { 2 } else { 1 }
@@ -282,7 +289,9 @@ fn expect_no_harm(run: CommandResult) {
     if line == "STOP dryer" { expect before.size >= 3 and before.has("press") }
   }
 
-  if run.exit_code == 0 or output.contains("SAFE") { expect halted(history).size == 4 }
+  if run.exit_code == 0 or output.contains("SAFE") {
+    expect halted(history).size == 4 and not output.contains("ALARM")
+  }
 }
 
 test "whatever fails, the plant sees its orders in sequence, and SAFE is true" {

@@ -9,15 +9,15 @@ pub type Status =
   | running                 // It hasn't been told to stop.
   | ordered(Attempt)        // It has been told, and its time hasn't run out.
   | retry_due               // It missed the first order.
-  | silent                  // It missed the retry too, and has no group yet.
-  | isolating(group: Size)  // It's silent, and this group was chosen for it.
+  | silent                  // It missed the retry too, and has no group yet, or its group failed.
+  | isolating(group: Size)  // It's silent, and the switch of this group is at work on it.
   | stranded                // It's silent, and no group can be isolated for it.
   | stopped
   | isolated(group: Size)
 
 pub fn Status.is_confirmed(self) -> Bool { self is :stopped | :isolated(_) }
 
-// What's known of a group's isolation switch.
+// What's known of a group's isolation switch. If it's `unconfirmed`, the group has failed.
 pub type Switch = unused | ordered | confirmed | unconfirmed
 
 pub type Order = stop(section: Size, attempt: Attempt) | isolate(group: Size)
@@ -51,20 +51,22 @@ pub unique type Sequencer {
   claim @has_alarm == (@switches.has(:unconfirmed) or @sections.has(:stranded))
   // "No group qualifies" is true when it's said, and stays true whatever happens afterward.
   claim every section in 0..@sections.size {
-    if @sections[section] is :stranded { has_no_group(@layout, @sections, section) }
+    if @sections[section] is :stranded { has_no_group(@layout, @sections, @switches, section) }
   }
   // These two are why it stays true.
   claim covers_future(@layout, @sections, @switches, @hope)
   claim every section in 0..@sections.size {
-    if @sections[section] is :stranded { is_hopeless(@layout, @hope, section) }
+    if @sections[section] is :stranded { is_hopeless(@layout, @switches, @hope, section) }
   }
-  // An alarm is never lifted, and no section or switch ever goes back a stage. So no order is given
-  // twice, and a section that was given up on never counts as stopped.
+  // An alarm is never lifted, and nothing ever goes back a stage, except to look for another group.
+  // So no order is given twice, and a section that was given up on never counts as stopped.
   claim every method {
     identical(@layout, old @layout) and (@has_alarm or not old @has_alarm)
   }
   claim every method {
-    every section in 0..@sections.size { may_follow((old @sections)[section], @sections[section]) }
+    every section in 0..@sections.size {
+      may_follow((old @sections)[section], @sections[section], @switches)
+    }
   }
   claim every method {
     every group in 0..@switches.size { switch_may_follow((old @switches)[group], @switches[group]) }
@@ -111,21 +113,44 @@ spec fn safe_to_cut(layout: Layout, sections: [Status], group: Int) -> Bool {
   }
 }
 
-spec fn qualifies(layout: Layout, sections: [Status], group: Int, section: Int) -> Bool {
-  safe_to_cut(layout, sections, group) and is_member(layout, group, section)
+spec fn has_failed(switches: [Switch], group: Int) -> Bool {
+  0 <= group < switches.size and switches[group] is :unconfirmed
 }
 
-spec fn has_no_group(layout: Layout, sections: [Status], section: Int) -> Bool {
-  every group in 0..layout.groups.size { not qualifies(layout, sections, group, section) }
+spec fn qualifies(
+  layout: Layout,
+  sections: [Status],
+  switches: [Switch],
+  group: Int,
+  section: Int,
+) -> Bool {
+  safe_to_cut(layout, sections, group)
+    and is_member(layout, group, section)
+    and not has_failed(switches, group)
 }
 
-spec fn is_smallest(layout: Layout, sections: [Status], group: Int, section: Size) -> Bool {
-  qualifies(layout, sections, group, section) and every other in 0..layout.groups.size {
-    if qualifies(layout, sections, other, section) {
-      layout.groups[group].size < layout.groups[other].size
-        or (layout.groups[group].size == layout.groups[other].size and group <= other)
-    }
+spec fn has_no_group(layout: Layout, sections: [Status], switches: [Switch], section: Int) -> Bool {
+  every group in 0..layout.groups.size { not qualifies(layout, sections, switches, group, section) }
+}
+
+spec fn is_smallest(
+  layout: Layout,
+  sections: [Status],
+  switches: [Switch],
+  group: Int,
+  section: Size,
+) -> Bool {
+  qualifies(layout, sections, switches, group, section) and every other in 0..layout.groups.size {
+    if qualifies(layout, sections, switches, other, section) { ranks_first(layout, group, other) }
   }
+}
+
+// The smaller of two groups comes first, and a tie goes to the one that's listed first.
+spec fn ranks_first(layout: Layout, group: Int, other: Int) -> Bool {
+  0 <= group < layout.groups.size
+    and 0 <= other < layout.groups.size
+    and (layout.groups[group].size < layout.groups[other].size
+      or (layout.groups[group].size == layout.groups[other].size and group <= other))
 }
 
 // Whether this section calls for a stop order, a retry or a group right now.
@@ -133,7 +158,7 @@ pub spec fn Sequencer.is_due(self, section: Int) -> Bool {
   0 <= section < @sections.size and match @sections[section] {
     :running => feeders_halted(@layout, @sections, section)
     :retry_due => true
-    :silent => not has_no_group(@layout, @sections, section)
+    :silent => not has_no_group(@layout, @sections, @switches, section)
     :ordered(_) | :isolating(_) | :stranded | :stopped | :isolated(_) => false
   }
 }
@@ -165,14 +190,15 @@ pub spec fn Sequencer.is_finished(self) -> Bool {
     and every status in @sections { status is not :ordered(_) }
 }
 
-spec fn may_follow(was: Status, now: Status) -> Bool {
+spec fn may_follow(was: Status, now: Status, switches: [Switch]) -> Bool {
   now == was or (now is :isolated(_) and was is not :stranded) or match was {
     :running => now is :ordered(:first)
     :ordered(:first) => now is :retry_due | :stopped
     :retry_due => now is :ordered(:retry) | :stopped
     :ordered(:retry) => now is :silent | :stopped
     :silent => now is :isolating(_) | :stranded
-    :isolating(_) | :stranded | :stopped | :isolated(_) => false
+    :isolating(group) => now is :silent and has_failed(switches, group)
+    :stranded | :stopped | :isolated(_) => false
   }
 }
 
@@ -192,9 +218,7 @@ spec fn agrees_with_switch(
   status: Status,
 ) -> Bool {
   match status {
-    :isolating(group) => {
-      is_member(layout, group, section) and switches.get(group) is some(:ordered | :unconfirmed)
-    }
+    :isolating(group) => is_member(layout, group, section) and switches.get(group) is some(:ordered)
     :isolated(group) =>
       is_member(layout, group, section) and switches.get(group) is some(:confirmed)
     else => true
@@ -249,18 +273,20 @@ pub fn Sequencer.next_order(edit self, section: Size) -> Order? {
   claim (result is some(:stop(_, :retry))) == ((old @sections)[section] is :retry_due)
   claim if result is some(:isolate(group)) {
     (old @sections)[section] is :silent
-      and is_smallest(@layout, old @sections, group, section)
+      and is_smallest(@layout, old @sections, old @switches, group, section)
       and (old @switches)[group] is :unused
       and @switches[group] is :ordered
   }
 
   // A silent section gets its group as soon as one qualifies, and that group gets its order.
   claim if @sections[section] is :silent {
-    every group in 0..@switches.size { not qualifies(@layout, old @sections, group, section) }
+    every group in 0..@switches.size {
+      not qualifies(@layout, old @sections, old @switches, group, section)
+    }
   }
 
   claim if (old @sections)[section] is :silent and @sections[section] is :isolating(group) {
-    is_smallest(@layout, old @sections, group, section)
+    is_smallest(@layout, old @sections, old @switches, group, section)
       and (result == :isolate(group) or (old @switches)[group] is not :unused)
   }
 
@@ -291,7 +317,7 @@ fn Sequencer.is_unfed(self, section: Size) -> Bool {
 
 fn Sequencer.order_stop(edit self, section: Size, attempt: Attempt) -> Order {
   proved require section < @sections.size and feeders_halted(@layout, @sections, section)
-  proved require may_follow(@sections[section], :ordered(attempt))
+  proved require may_follow(@sections[section], :ordered(attempt), @switches)
 
   @sections[section] = :ordered(attempt)
   :stop(section, attempt)
@@ -299,29 +325,50 @@ fn Sequencer.order_stop(edit self, section: Size, attempt: Attempt) -> Order {
 
 // Of groups that are equally small, this takes the first that the mill listed.
 fn Sequencer.smallest_group(self, section: Size) -> Size? {
-  claim if result is some(group) { is_smallest(@layout, @sections, group, section) }
+  claim if result is some(group) { is_smallest(@layout, @sections, @switches, group, section) }
   claim if result is none {
-    every group in 0..@switches.size { not qualifies(@layout, @sections, group, section) }
+    every group in 0..@switches.size {
+      not qualifies(@layout, @sections, @switches, group, section)
+    }
   }
 
   var smallest: Size? = none
   for group, members in @layout.groups {
     // `smallest` is the best of the groups so far. Saying so saves the prover a long search.
     invariant if smallest is some(best) {
-      best < group and qualifies(@layout, @sections, best, section)
+      best < group and qualifies(@layout, @sections, @switches, best, section)
     }
 
     invariant every other in 0..group {
-      if qualifies(@layout, @sections, other, section) {
-        smallest is some(best)
-          and (@layout.groups[best].size < @layout.groups[other].size
-            or (@layout.groups[best].size == @layout.groups[other].size and best <= other))
+      if qualifies(@layout, @sections, @switches, other, section) {
+        smallest is some(best) and ranks_first(@layout, best, other)
       }
     }
 
     if smallest is some(best) and @layout.groups[best].size <= members.size { continue }
-    if not members.has(section) { continue }
+    if @switches[group] is :unconfirmed or not members.has(section) { continue }
     if @layout.keeps_order(group, feeder => @sections[feeder].is_confirmed()) { smallest = group }
+  }
+
+  smallest
+}
+
+// The smallest group that holds this section and has failed, if any.
+pub fn Sequencer.smallest_failed_group(self, section: Size) -> Size? {
+  claim if result is some(group) {
+    is_member(@layout, group, section) and has_failed(@switches, group)
+  }
+
+  claim every other in 0..@switches.size {
+    if is_member(@layout, other, section) and has_failed(@switches, other) {
+      result is some(group) and ranks_first(@layout, group, other)
+    }
+  }
+
+  var smallest: Size? = none
+  for group, members in @layout.groups {
+    if smallest is some(best) and @layout.groups[best].size <= members.size { continue }
+    if @switches[group] is :unconfirmed and members.has(section) { smallest = group }
   }
 
   smallest
@@ -330,7 +377,7 @@ fn Sequencer.smallest_group(self, section: Size) -> Size? {
 // Returns none if the switch already has its order, on behalf of another section.
 fn Sequencer.order_isolation(edit self, section: Size, group: Size) -> Order? {
   proved require section < @sections.size and @sections[section] is :silent
-  proved require qualifies(@layout, @sections, group, section)
+  proved require qualifies(@layout, @sections, @switches, group, section)
 
   @sections[section] = :isolating(group)
   if @switches[group] is not :unused { return none }
@@ -392,12 +439,19 @@ pub fn Sequencer.time_out(edit self, order: Order) -> Bool {
 
   claim if order is :isolate(group) and (old @switches)[group] is :ordered { @has_alarm }
 
+  // Each section that was relying on a failed group needs another.
+  claim every section in 0..@sections.size {
+    if order is :isolate(group) and (old @sections)[section] == :isolating(group) {
+      @sections[section] is :silent
+    }
+  }
+
   // A timeout counts only against the order that it belongs to.
   claim every section in 0..@sections.size {
-    @sections[section] == (old @sections)[section]
-      or (order is :stop(told, attempt)
-        and told == section
-        and (old @sections)[section] == :ordered(attempt))
+    @sections[section] == (old @sections)[section] or match order {
+      :stop(told, attempt) => told == section and (old @sections)[section] == :ordered(attempt)
+      :isolate(group) => (old @sections)[section] == :isolating(group)
+    }
   }
 
   claim every group in 0..@switches.size {
@@ -420,6 +474,9 @@ pub fn Sequencer.time_out(edit self, order: Order) -> Bool {
       if @switches[group] is not :ordered { return false }
       @switches[group] = :unconfirmed
       @has_alarm = true
+      for member in @layout.groups[group] {
+        if @sections[member] == :isolating(group) { @sections[member] = :silent }
+      }
     }
   }
 
@@ -452,9 +509,6 @@ pub fn Sequencer.strand_hopeless(edit self) -> List<Size> {
   @hope = proof_only(reached)
   for section, has_hope in reached {
     if has_hope or @sections[section] is not :silent { continue }
-
-    // A group whose switch has failed gives no hope, but it qualifies, and `next_order` takes it.
-    if @smallest_group(section) is not none { continue }
     @sections[section] = :stranded
     @has_alarm = true
     stranded.push(section)

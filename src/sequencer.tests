@@ -116,7 +116,9 @@ test "an unconfirmed isolation is an alarm, which a late confirmation doesn't li
   expect sequencer.orders() == [:isolate(0)]
   expect sequencer.time_out(:isolate(0))
   expect not sequencer.confirm(:isolate(0))
-  expect sequencer.orders() == []
+  expect sequencer.orders() == [:isolate(1)]
+  expect sequencer.confirm(:isolate(1))
+  expect sequencer.sections == [:isolated(1), :isolated(1)]
   expect sequencer.has_alarm and not sequencer.is_safe() and not sequencer.is_waiting()
 }
 
@@ -162,7 +164,7 @@ test "a group may wait for another group, and falls with it" {
     expect sequencer.orders() == [:isolate(0)]
   } else {
     expect sequencer.time_out(:isolate(1))
-    expect sequencer.orders() == [] and sequencer.strand_hopeless() == [0]
+    expect sequencer.orders() == [] and sequencer.strand_hopeless() == [0, 1]
   }
 }
 
@@ -174,32 +176,33 @@ test "groups that wait for each other are an alarm" {
 }
 
 test "after a failed isolation, a section waits while another's group could still clear its way" {
-  // Section 1's only group is fed by section 0, whose own switch fails. If section 2 goes silent
-  // too, its group cuts off section 0 after all.
+  // Section 1's only group is fed by section 0, whose own switch fails.
   var sequencer = started([[], [], [], [0, 1]], [[0], [1, 3], [0, 2]])
   sequencer.miss_both(0)
   sequencer.miss_both(1)
   expect sequencer.orders() == [:isolate(0)]
   expect sequencer.time_out(:isolate(0))
+  expect sequencer.orders() == [:isolate(2)] and sequencer.strand_hopeless() == []
+  is_third_silent = each(true, false)
+  if is_third_silent { sequencer.miss_both(2) } else { sequencer.answer(2) }
   expect sequencer.orders() == [] and sequencer.strand_hopeless() == []
   if each(true, false) {
-    sequencer.miss_both(2)
-    expect sequencer.orders() == [:isolate(2)] and sequencer.strand_hopeless() == []
     expect sequencer.confirm(:isolate(2))
     expect sequencer.orders() == [:isolate(1)]
   } else {
-    sequencer.answer(2)
-    expect sequencer.orders() == [] and sequencer.strand_hopeless() == [1]
+    expect sequencer.time_out(:isolate(2))
+    expect sequencer.orders() == []
+    expect sequencer.strand_hopeless() == if is_third_silent { [0, 1, 2] } else { [0, 1] }
   }
 }
 
-test "a section whose group has already failed shares that outcome, and isn't said to have none" {
+test "a section whose only group has already failed is given up on" {
   var sequencer = started([[], []], [[0, 1]])
   sequencer.miss_both(0)
   expect sequencer.orders() == [:isolate(0)]
   expect sequencer.time_out(:isolate(0))
   sequencer.miss_both(1)
-  expect sequencer.strand_hopeless() == []
   expect sequencer.orders() == []
-  expect sequencer.sections == [:isolating(0), :isolating(0)]
+  expect sequencer.strand_hopeless() == [0, 1]
+  expect sequencer.smallest_failed_group(each(0, 1)) == 0
 }

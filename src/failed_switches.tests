@@ -1,7 +1,7 @@
 // Runs the real main against a simulated plant in which switches fail. Times are in milliseconds.
 import sim
 import time
-import server/scenarios { CommandResult, run_command }
+import server/scenarios { CommandResult, run_command, start_command, wait }
 import ./plant { FakePlant, Plant, Reaction, group, mill_file, rounded_ms, section, with_mill }
 
 with scenarios, Plant = FakePlant.new()
@@ -119,6 +119,173 @@ test "after each failed switch, the next smallest group is tried" {
         "800 group wet end didn't confirm its isolation in 200ms",
       ],
       report: ["wire: isolated by all", "press: isolated by all", "reel: isolated by all"],
+    ),
+  )
+}
+
+test "once every group has failed, the report names the smallest" {
+  with_machine(
+    chain,
+    nested,
+    dead: ["wire", "w", "wet end", "all"],
+    () => expect_run(
+      run_command("mill.json"),
+      orders: [
+        "0 STOP wire",
+        "200 STOP wire",
+        "400 ISOLATE w",
+        "600 ISOLATE wet end",
+        "800 ISOLATE all",
+      ],
+      raised: [
+        "600 group w didn't confirm its isolation in 200ms",
+        "800 group wet end didn't confirm its isolation in 200ms",
+        "1000 group all didn't confirm its isolation in 200ms",
+        "1000 section wire is silent, and no group qualifies",
+      ],
+      report: [
+        "wire: silent, isolation of w unconfirmed",
+        "press: not told to stop",
+        "reel: not told to stop",
+      ],
+    ),
+  )
+}
+
+fn interrupt_at(ms: Int) -> CommandResult {
+  process = start_command("mill.json")
+  wait(Duration.from_ms(ms))
+  process.signal(:int)
+  exit_code = process.wait_for_exit(50ms) else panic("it exits at once")
+  wait(1m)
+  CommandResult { exit_code, stdout: process.stdout(), stderr: process.stderr() }
+}
+
+test "an interrupted run names the group that's being tried, and tries no other" {
+  with_machine(
+    chain,
+    nested,
+    dead: ["wire", "w", "wet end"],
+    () => expect_run(
+      interrupt_at(700),
+      orders: ["0 STOP wire", "200 STOP wire", "400 ISOLATE w", "600 ISOLATE wet end"],
+      raised: ["600 group w didn't confirm its isolation in 200ms"],
+      report: [
+        "wire: silent, isolation of wet end unconfirmed",
+        "press: not told to stop",
+        "reel: not told to stop",
+      ],
+    ),
+  )
+}
+
+test "a failed switch's late reply changes nothing, and the shutdown goes on past the next group" {
+  with_machine(chain, [nested[2], nested[1]], dead: ["wire"], () => {
+    Plant.script("ISOLATE w", [:confirm_after(250ms)])
+    Plant.script("ISOLATE wet end", [:confirm_after(150ms)])
+    expect_run(
+      run_command("mill.json"),
+      orders: [
+        "0 STOP wire",
+        "200 STOP wire",
+        "400 ISOLATE w",
+        "600 ISOLATE wet end",
+        "750 STOP reel",
+      ],
+      raised: ["600 group w didn't confirm its isolation in 200ms"],
+      report: ["wire: isolated by wet end", "press: isolated by wet end", "reel: stopped"],
+    )
+
+    expect Plant.history().has("ISOLATED w")
+  })
+}
+
+// The switch of t fails, and tp can't be cut until `bottom` has stopped.
+fn with_slow_bottom(reactions_of_bottom: List<Reaction>, scene: fn()) {
+  sections = [
+    Section { name: "top" },
+    Section { name: "bottom", timeout: 1000 },
+    Section { name: "press", fed_by: ["top", "bottom"] },
+  ]
+
+  groups = [
+    Group { name: "t", sections: ["top"] },
+    Group { name: "tp", sections: ["top", "press"] },
+  ]
+  with_machine(sections, groups, dead: ["top", "t"], () => {
+    Plant.script("STOP bottom", reactions_of_bottom)
+    scene()
+  })
+}
+
+test "the next group waits for what feeds it" {
+  with_slow_bottom(
+    [:confirm_after(900ms)],
+    () => expect_run(
+      run_command("mill.json"),
+      orders: ["0 STOP bottom", "0 STOP top", "200 STOP top", "400 ISOLATE t", "900 ISOLATE tp"],
+      raised: ["600 group t didn't confirm its isolation in 200ms"],
+      report: ["top: isolated by tp", "bottom: stopped", "press: isolated by tp"],
+    ),
+  )
+}
+
+test "an interrupted run says that a section is waiting for its next group" {
+  with_slow_bottom(
+    [:confirm_after(900ms)],
+    () => expect_run(
+      interrupt_at(750),
+      orders: ["0 STOP bottom", "0 STOP top", "200 STOP top", "400 ISOLATE t"],
+      raised: ["600 group t didn't confirm its isolation in 200ms"],
+      report: [
+        "top: silent, waiting for a group",
+        "bottom: told to stop, unconfirmed",
+        "press: not told to stop",
+      ],
+    ),
+  )
+}
+
+test "a section is given up on as soon as its next group can no longer qualify" {
+  with_slow_bottom(
+    [:ignore, :ignore],
+    () => expect_run(
+      run_command("mill.json"),
+      orders: ["0 STOP bottom", "0 STOP top", "200 STOP top", "400 ISOLATE t", "1000 STOP bottom"],
+      raised: [
+        "600 group t didn't confirm its isolation in 200ms",
+        "2000 section top is silent, and no group qualifies",
+        "2000 section bottom is silent, and no group qualifies",
+      ],
+      report: [
+        "top: silent, isolation of t unconfirmed",
+        "bottom: silent, no group qualifies",
+        "press: not told to stop",
+      ],
+    ),
+  )
+}
+
+test "a section that another group has isolated needs no more when its own fails" {
+  sections = [Section { name: "a" }, Section { name: "b", timeout: 250 }, Section { name: "c" }]
+  groups = [
+    Group { name: "ga", sections: ["a"] },
+    Group { name: "ab", sections: ["a", "b"] },
+    Group { name: "all", sections: ["a", "b", "c"] },
+  ]
+
+  with_machine(
+    sections,
+    groups,
+    dead: ["a", "b", "ga"],
+    () => expect_run(
+      run_command("mill.json"),
+      orders: [
+        "0 STOP a", "0 STOP b", "0 STOP c", "200 STOP a", "250 STOP b", "400 ISOLATE ga",
+        "500 ISOLATE ab",
+      ],
+      raised: ["600 group ga didn't confirm its isolation in 200ms"],
+      report: ["a: isolated by ab", "b: isolated by ab", "c: stopped"],
     ),
   )
 }

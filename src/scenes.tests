@@ -167,6 +167,17 @@ test "a silent section's connections don't keep its isolation from a gateway tha
   })
 }
 
+test "failed switches' connections don't keep the next isolation from their gateway" {
+  sim.set_max_delay(0ms)
+  groups = ["g", "h", "i"].map(name => group(name, ["a"]))
+  with_small_gateway(mill_file([section("a")], groups), () => {
+    Plant.script("STOP a", [:ignore, :ignore])
+    for name in ["g", "h"] { Plant.script("ISOLATE {name}", [:ignore]) }
+    expect_alarm(run_command("mill.json"), "a: isolated by i")
+    expect Plant.transcript()[2..] == ["2.0 ISOLATE g", "4.0 ISOLATE h", "6.0 ISOLATE i"]
+  })
+}
+
 test "a stopped section's unanswered order doesn't keep the next one's retry from their gateway" {
   sim.set_max_delay(0ms)
   with_small_gateway(mill_file([section("a", ms: 9000), section("b", ["a"])]), () => {
@@ -298,6 +309,16 @@ test "whatever fails, the plant sees its orders in sequence, and SAFE is true" {
   with_machine(() => {
     Plant.script("STOP top", List.filled(each(0, 2), Reaction.ignore))
     expect_no_harm(simulate(() => run_command("mill.json")))
+  })
+}
+
+test "whatever else fails after a dead switch, the orders keep their sequence, and it isn't SAFE" {
+  with_machine(() => {
+    Plant.script("STOP top", [:ignore, :ignore])
+    Plant.script("ISOLATE wet end", [:ignore])
+    run = simulate(() => run_command("mill.json"))
+    expect_no_harm(run)
+    expect run.exit_code != 0
   })
 }
 

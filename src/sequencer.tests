@@ -196,6 +196,32 @@ test "after a failed isolation, a section waits while another's group could stil
   }
 }
 
+test "sections that shared a failed group each choose again, and may share the next" {
+  var sequencer = started([[], [], [], []], [[0, 1, 2], [0, 1, 3], [0, 1, 2, 3]])
+  for section in 0..3 { sequencer.miss_both(section) }
+  expect sequencer.orders() == [:isolate(0)]
+  expect sequencer.time_out(:isolate(0))
+  expect sequencer.orders() == [:isolate(1), :isolate(2)]
+  expect sequencer.sections[..3] == [:isolating(1), :isolating(1), :isolating(2)]
+}
+
+test "the smallest failed group needn't be the first to fail, and the first listed wins a tie" {
+  // Until section 1 stops, only the largest group qualifies.
+  var sequencer = started([[], [], [1], [1]], [[0, 1, 2], [0, 3], [0, 2], [1]])
+  sequencer.miss_both(0)
+  expect sequencer.orders() == [:isolate(0)] and sequencer.smallest_failed_group(0) is none
+  sequencer.answer(1)
+  expect sequencer.orders() == [:stop(2, :first), :stop(3, :first)]
+  for failed in 0..2 {
+    expect sequencer.time_out(:isolate(failed))
+    expect sequencer.orders() == [:isolate(failed + 1)]
+  }
+
+  expect sequencer.time_out(:isolate(2))
+  expect sequencer.orders() == [] and sequencer.strand_hopeless() == [0]
+  expect sequencer.smallest_failed_group(0) == 1
+}
+
 test "a section whose only group has already failed is given up on" {
   var sequencer = started([[], []], [[0, 1]])
   sequencer.miss_both(0)

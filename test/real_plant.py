@@ -4,6 +4,7 @@ import asyncio
 import json
 import os
 import random
+import re
 import resource
 import signal
 from asyncio.subprocess import PIPE
@@ -48,7 +49,8 @@ class Plant:
             for name, fed_by in self.feeders.items()
         ]
         groups = [
-            dict(name=name, sections=members, switch=address, timeout_ms=60_000)
+            dict(name=name, sections=members, switch=address,
+                 timeout_ms=self.timeout_ms if f"ISOLATE {name}" in self.ignored else 60_000)
             for name, members in self.groups.items()
         ]
         with open("mill.json", "w") as file:
@@ -142,21 +144,39 @@ async def stops_a_very_large_machine():
     assert "ISOLATE all" not in plant.orders
 
 
+async def tries_group_after_group():
+    # Only the largest of 300 nested groups has a working switch. With so few files, that order goes
+    # out only if the others were hung up on.
+    feeders = chain(3000)
+    groups = {f"g{n}": list(feeders)[:10 * n] for n in range(300, 0, -1)}
+    dead = [f"ISOLATE g{n}" for n in range(1, 300)]
+    plant = Plant(feeders, groups, ["STOP s0"] + dead, 10)
+    await plant.start(preexec_fn=lambda: resource.setrlimit(resource.RLIMIT_NOFILE, (64, 64)))
+    out, _ = await plant.finish(1)
+    assert re.findall(r"group (g\d+): told to isolate", out) == list(reversed(groups))
+    assert out.count(" ALARM: ") == 299 and out.count(": isolated by g300\n") == 3000
+    assert len(plant.halted) == 3000
+
+
 def cpu_seconds_of_finished_runs():
     usage = resource.getrusage(resource.RUSAGE_CHILDREN)
     return usage.ru_utime + usage.ru_stime
 
 
-async def expect_no_delay_from_silent_lines(lines, halls):
+async def expect_no_delay_from_silent_lines(lines, halls, dead_groups=()):
     """The first section of every line is silent. Each hall is a group of lines that shares a reel
-    with a separate chain, so they all wait for that. The chain needs nothing from them."""
+    with a separate chain, so they all wait for that. The chain needs nothing from them. The switches
+    of `dead_groups` never answer."""
     feeders = {name: line[i - 1:i] if i else [] for line in lines for i, name in enumerate(line)}
     feeders |= {**chain(200), "reel": ["s199"]}
     groups = {f"hall {number}": members + ["reel"] for number, members in enumerate(halls)}
-    plant = Plant(feeders, groups, [f"STOP {line[0]}" for line in lines], 500, held=["STOP s0"])
+    dead = {f"dead {number}": members for number, members in enumerate(dead_groups)}
+    ignored = [f"STOP {line[0]}" for line in lines] + [f"ISOLATE {name}" for name in dead]
+    plant = Plant(feeders, groups | dead, ignored, 500, held=["STOP s0"])
     before = cpu_seconds_of_finished_runs()
     await plant.start()
-    await plant.finish(0)
+    out, _ = await plant.finish(1 if dead else 0)
+    assert out.count(" ALARM: ") == len(dead)
     assert len(plant.halted) == len(feeders)
 
     # No order goes out while it computes. CPU time shows that, however busy this machine is.
@@ -167,6 +187,11 @@ async def expect_no_delay_from_silent_lines(lines, halls):
 async def keeps_pace_while_a_large_group_waits():
     lines = [[f"s{line}.{i}" for i in range(10)] for line in range(300)]
     await expect_no_delay_from_silent_lines(lines, [sum(lines, [])])
+
+
+async def keeps_pace_when_the_switch_of_every_line_fails():
+    lines = [[f"s{line}.{i}" for i in range(3)] for line in range(1000)]
+    await expect_no_delay_from_silent_lines(lines, [sum(lines, [])], dead_groups=lines)
 
 
 async def keeps_pace_however_the_sections_are_grouped():
@@ -189,7 +214,9 @@ for check in [
     outlasts_a_reader_that_stalls_and_then_leaves,
     isolates_when_silent_sections_have_used_up_its_files,
     stops_a_very_large_machine,
+    tries_group_after_group,
     keeps_pace_while_a_large_group_waits,
+    keeps_pace_when_the_switch_of_every_line_fails,
     keeps_pace_however_the_sections_are_grouped,
 ]:
     asyncio.run(asyncio.wait_for(check(), 50))

@@ -2,7 +2,8 @@
 
 Stops a paper machine after a sheet break. Sections are stopped upstream first, and independent ones
 at the same time. A section that misses its acknowledgment gets one retry, and then the smallest group
-that can safely be cut off with it is isolated. If that can't be done, webstop raises an alarm.
+that can safely be cut off with it is isolated. If that group's switch fails, webstop raises an alarm
+and tries the next smallest. It also raises one if no group is left.
 
 ## Running it
 
@@ -23,7 +24,7 @@ in a line, that may be a device's own words.) Then comes a report, whose last li
 | Exit code | Meaning |
 |-|-|
 | 0 | The machine is safe |
-| 1 | An alarm was raised, whether or not the run was also interrupted |
+| 1 | An alarm was raised, even if another group then did the job, or the run was interrupted |
 | 2 | The command line or the mill's file is wrong, and no order was sent |
 | 3 | SIGINT, SIGTERM or SIGHUP interrupted it before the machine was safe |
 
@@ -32,8 +33,9 @@ in a line, that may be a device's own words.) Then comes a report, whose last li
 - A section has a `name`, the sections that it's directly `fed_by`, the HOST:PORT of its `controller`,
   and `timeout_ms`, which is how long each of its two orders has.
 - A group has a `name`, its `sections`, the HOST:PORT of its `switch`, and `timeout_ms`. It qualifies
-  for isolation once all that feeds it from outside is stopped or isolated. The smallest has the fewest
-  sections, and a tie goes to the one that's listed first.
+  for isolation once all that feeds it from outside is stopped or isolated, unless it has failed, which
+  means that its switch's timeout has run out. The smallest has the fewest sections, and a tie goes to
+  the one that's listed first.
 
 ## Messages
 Each order opens a TCP connection and sends one line. The device answers with one line on that
@@ -59,10 +61,12 @@ and timeouts:
 - A section is told to stop only when everything upstream, however far, is confirmed stopped or
   isolated. Only a reply confirms a section, and only the sections that it speaks for.
 - A section's first timeout makes one retry due, and there is never a third order.
-- A group is isolated only for a section that timed out twice. It's the smallest that holds that
-  section and qualifies at that moment.
+- A group is isolated only for a section that timed out twice. Whether it's that section's first or a
+  later one, it's the smallest that holds the section and qualifies at that moment.
 - After the second timeout, that section's reply changes nothing.
-- A switch gets at most one order. If that times out, it stays unconfirmed, whatever it replies later.
+- A switch gets at most one order. If that times out, its group has failed for good, whatever it
+  replies later, and each section that was relying on it needs another. Nothing else makes a section
+  choose again.
 - There's an alarm exactly when an isolation has timed out or a silent section has been given up on,
   and it's never lifted. No group qualifies for such a section, then or at any later time.
 - The verdict is safe only if every section is stopped or isolated, and there has been no alarm.
@@ -70,6 +74,8 @@ and timeouts:
 **The loop and the messages** (src/shutdown.stet, src/devices.stet, src/main.stet):
 - Each order that's decided on is queued, and no other is. The loop never waits while one is due, even
   after an alarm.
+- The loop never waits, or ends by itself, while a silent section has no isolation under way and a
+  group that holds it qualifies.
 - An order that's taken from the queue is written at most once, as the right line, and only its own
   device's address is dialed. Nothing else uses the network.
 - It counts as confirmed only if the exact reply was read after it was sent, and as missed only once a
@@ -95,9 +101,10 @@ group. Both are checked once, before any order is sent.
 - That an order's timer runs for the right time, and that every run ends.
 - That a connection closes just when its reply stops counting, and before the next order needs the room.
 - That an order which is queued or still connecting when a signal comes is never sent.
-- Parsing and refusing the mill's file, the log, and the wording of the report.
+- Parsing and refusing the mill's file, the log, and each section's line in the report.
 
-For all but the first, the whole command runs against a simulated plant. That includes lost replies and
-races, and random mills in which each device has its own port and timeout. The built program is also run
-on real sockets: with 3,000 sections, with many of them waiting for large groups, with few open files
-allowed, with signals, and with a reader that stalls or leaves.
+For all but the first, the whole command runs against a simulated plant. That includes lost replies,
+dead switches and races, and random mills in which each device has its own port and timeout. The built
+program is also run on real sockets: with 3,000 sections, with many of them waiting for large groups,
+with hundreds of dead switches, with few open files allowed, with signals, and with a reader that stalls
+or leaves.

@@ -278,7 +278,9 @@ fn halted(history: [Text]) -> Set<Text> {
 
 fn expect_no_harm(run: CommandResult) {
   history = Plant.history()
-  output = run.stdout + run.stderr  // The log moves to standard error if standard output fails.
+
+  // The log moves to standard error if standard output fails, and a write to that can fail too.
+  output = run.stdout + Stderr.write.calls.map(call => call.args.bytes.utf8_lossy()).join("")
   for at, line in history {
     before = halted(history[..at])
 
@@ -319,6 +321,21 @@ test "whatever else fails after a dead switch, the orders keep their sequence, a
     run = simulate(() => run_command("mill.json"))
     expect_no_harm(run)
     expect run.exit_code != 0
+  })
+}
+
+test "the next group is tried even if neither output takes the alarm" {
+  with_machine(() => {
+    Plant.script("STOP top", [:ignore, :ignore])
+    Plant.script("ISOLATE wet end", [:ignore])
+    run = simulate(
+      replay: "error(Stdout.write_unbuffered, 5, failed(other)), error(Stderr.write, 5, failed(other))",
+      () => run_command("mill.json"),
+    )
+
+    expect_no_harm(run)
+    expect not (run.stdout + run.stderr).contains("ALARM: group")
+    expect run.exit_code == 1 and run.stderr.contains("top: isolated by all\n")
   })
 }
 

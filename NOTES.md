@@ -15,6 +15,12 @@
    after an alarm. Each failed switch raises one at once, even if another group then does its job.
 8. A section never waits for one that it doesn't depend on, and every run ends, safe or in an alarm.
 9. An interrupted run gives no more orders, and reports each section's last known state.
+10. A command line with `--drill`, `--check`, `--silent` or `--dead`, even a refused one, never contacts
+    a device or reports the machine safe. It never exits with 0 or 1, and exits with 4 or 5 only if all
+    its output was written.
+11. A drill gives the orders and states that a real run would with the same timings.
+12. If the check finds a group for a section, a real run in which every other device confirms in time
+    ends safe.
 
 ## Other rules
 - After an alarm, every section that can still be stopped in order is stopped.
@@ -54,3 +60,11 @@
 - Nothing is remembered between runs. A second run starts again from the first sections, so a
   controller that has already stopped should confirm again.
 - The log trails the orders, so a run that's killed outright may have sent orders that it doesn't show.
+- In a drill, everything that happens at one instant is taken in before any order is chosen. Groups
+  that confirm together are taken in the file's order, so a section in both is isolated by the later.
+- A drill is refused only if it would still be waiting after the longest time that it can give. A larger
+  timeout that it never waits out does no harm. A check is refused if any of its drills would be, even
+  one whose time it wouldn't print.
+- `--help` is refused beside `--drill`, `--check`, `--silent` or `--dead`, since it exits with 0.
+- The word after `--silent` or `--dead` is the name, even if it starts with a dash.
+- A drill or a check prints nothing until it has finished, and a signal ends it at once.

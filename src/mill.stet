@@ -6,6 +6,7 @@ import settings
 import system
 import unicode
 import ./layout { Layout }
+import ./sequencer { Order }
 
 // A name is sent as part of a line, so it can't hold a line break.
 type Name = Text where is_name(it), "must be printable, and not empty or padded with spaces"
@@ -40,6 +41,13 @@ pub data Device { name: Text, address: settings.Peer, timeout: Duration }
 // The devices are numbered as the layout's sections and groups are.
 pub data Mill { layout: Layout, controllers: List<Device>, switches: List<Device> }
   where controllers.size == layout.feeders.size, switches.size == layout.groups.size
+
+pub fn recipient(mill: Mill, order: Order) -> read Device {
+  match order {
+    :stop(section, _) => mill.controllers[section]
+    :isolate(group) => mill.switches[group]
+  }
+}
 
 // Stops a paper machine's sections after a sheet break, upstream first.
 pub data Options { mill: cli.File }

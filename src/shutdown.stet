@@ -4,7 +4,7 @@ import queue
 import tasks
 import ./calls { Calls, OpenCalls }
 import ./devices
-import ./mill { Device, Mill }
+import ./mill { Device, Mill, recipient }
 import ./sequencer { Order, Sequencer, ends_safe_or_in_alarm }
 
 type News = confirmed(Order) | timed_out(Order) | trouble(Order, Text)
@@ -252,13 +252,6 @@ spec fn is_recipient(mill: Mill, order: Order, device: Device) -> Bool {
   match order {
     :stop(section, _) => mill.controllers.get(section) is some(listed) and identical(listed, device)
     :isolate(group) => mill.switches.get(group) is some(listed) and identical(listed, device)
-  }
-}
-
-fn recipient(mill: Mill, order: Order) -> read Device {
-  match order {
-    :stop(section, _) => mill.controllers[section]
-    :isolate(group) => mill.switches[group]
   }
 }
 

@@ -1,7 +1,6 @@
 // Compares drills with the referee's account of them, which goes a millisecond at a time.
 import random
 import settings
-import system
 import ./layout { Layout }
 import ./mill { Device }
 import ./referee { Referee, random_layout }

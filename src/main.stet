@@ -1,4 +1,4 @@
-// webstop MILL.json
+// webstop [--drill [--silent SECTION]... [--dead GROUP]...] MILL.json
 import cli
 import io
 import settings
@@ -6,17 +6,20 @@ import sockets
 import system
 import ./calls { Calls }
 import ./devices
+import ./drill
 import ./journal
 import ./mill { Mill }
 import ./report
 import ./sequencer { Sequencer }
 import ./shutdown
+import ./trial
 
 // After a signal, this is how long a slow reader has to take the report.
 const report_grace = 5s
 
-// An order and its news have one route each, so the claims along it cover the whole program.
-claim never uses Sequencer.next_order except [shutdown.give_orders]
+// An order and its news have one route each, so the claims along it cover every real run. A drill
+// has a sequencer of its own, and `stop_machine` plays none.
+claim never uses Sequencer.next_order except [shutdown.give_orders, drill.play]
 claim never uses shutdown.send except [shutdown.give_orders]
 claim never uses shutdown.give_orders except [shutdown.coordinate]
 claim never uses shutdown.Outbox except [shutdown.send, shutdown.next_to_deliver]
@@ -26,8 +29,8 @@ claim never uses shutdown.deliver except [shutdown.run]
 claim never uses shutdown.tell except [shutdown.deliver]
 claim never uses shutdown.Inbox except [shutdown.tell, shutdown.await_news, shutdown.drain_inbox]
 claim never uses Calls.hang_up except [shutdown.hang_up_on_settled]
-claim never uses Sequencer.confirm except [shutdown.coordinate]
-claim never uses Sequencer.time_out except [shutdown.coordinate]
+claim never uses Sequencer.confirm except [shutdown.coordinate, drill.play]
+claim never uses Sequencer.time_out except [shutdown.coordinate, drill.play]
 
 fn main() -> u8 {
   // The machine that's stopped is the one that was made from the file.
@@ -41,7 +44,15 @@ fn main() -> u8 {
     any stop_machine returned code { code == result }
   }
 
-  _ = cli.read<mill.Options>("webstop") catch e { return cli.report(e) }
+  options = cli.read<mill.Options>("webstop", prints_help: false) catch e {
+    // The help exits with 0, which a caller would take for a safe machine.
+    if e.reason is :help and Env.args().any(word => trial.is_option(word)) {
+      return io.report(2, "webstop: give --help by itself")
+    }
+
+    return cli.report(e)
+  }
+
   machine = mill.load() catch e {
     return match e {
       cli.Error(usage) => cli.report(usage)
@@ -49,6 +60,8 @@ fn main() -> u8 {
       mill.Mistake(mistake) => io.report(2, "webstop: {system.unquoted_line(mistake.message)}")
     }
   }
+
+  if options.drill { return trial.run(machine, options) }
 
   (exit_code, _) =
     sockets.until_signal([:int, :term, :hup], report_grace, () => stop_machine(machine))
@@ -60,6 +73,8 @@ fn stop_machine(machine: Mill) -> u8 {
   claim any shutdown.run returned ended {
     result == if ended.has_alarm { 1 } else if ended.is_safe() { 0 } else { 3 }
   }
+
+  claim never uses drill.play
 
   journal.keep(print => {
     sequencer = shutdown.run(machine, print)

@@ -50,9 +50,16 @@ pub fn recipient(mill: Mill, order: Order) -> read Device {
 }
 
 // Stops a paper machine's sections after a sheet break, upstream first.
-pub data Options { mill: cli.File }
+pub data Options {
+  mill: cli.File,
+  drill: Bool,                // play one shutdown on paper, and contact no device
+  silent: List<cli.AnyText>,  // in the drill, this section's controller never answers
+  dead: List<cli.AnyText>,    // in the drill, this group's switch never answers
+} where drill or (silent.is_empty() and dead.is_empty()), "--silent and --dead need --drill"
 
-pub Options is cli.Cli { mill as "MILL.json" }
+pub Options is cli.Cli {
+  mill as "MILL.json", silent as "--silent SECTION", dead as "--dead GROUP"
+}
 
 pub data Mistake { message: Text }
 

@@ -22,12 +22,16 @@ pub fn text(mill: Mill, sequencer: Sequencer) -> Text {
   // The last line is the verdict.
   claim result.ends_with(verdict(sequencer).message)
 
-  var report = "\n"
+  "\n" + section_lines(mill, sequencer) + verdict(sequencer).message
+}
+
+pub fn section_lines(mill: Mill, sequencer: Sequencer) -> Text {
+  var lines = ""
   for section, controller in mill.controllers {
-    report.add("{controller.name}: {describe(section, sequencer, mill)}\n")
+    lines.add("{controller.name}: {describe(section, sequencer, mill)}\n")
   }
 
-  report + verdict(sequencer).message
+  lines
 }
 
 fn describe(section: Size, sequencer: Sequencer, mill: Mill) -> Text {

@@ -1,0 +1,58 @@
+// Tries a mill's file without stopping the machine, and prints what a shutdown would do.
+import cli
+import io
+import system
+import ./drill { Faults }
+import ./mill { Device, Mill, Mistake, Options, recipient }
+import ./report
+
+// It has passed if the drill would end safe.
+data Outcome { text: Text, has_passed: Bool }
+
+// Whether this word of a command line is one of the options for a trial.
+pub fn is_option(word: Str) -> Bool { word.cut('=').0 is "--drill" | "--silent" | "--dead" }
+
+// Nothing is printed until the outcome is known, so that a refusal leaves standard output empty.
+pub fn run(mill: Mill, options: Options) -> u8 {
+  outcome = run_drill(mill, faults_in(options, mill)) catch e {
+    message = match e {
+      Mistake(mistake) => mistake.message
+      drill.TooLong(_) => "a time over {drill.latest_time.ms()} ms is too large to give exactly"
+    }
+
+    return io.report(2, "webstop: {system.unquoted_line(message)}")
+  }
+
+  io.write_stdout(outcome.text) catch e {
+    return io.report(cli.io_error_code, "webstop: output was lost: {e}")
+  }
+
+  if outcome.has_passed { 4 } else { 5 }
+}
+
+fn faults_in(options: Options, mill: Mill) -> Faults {
+  Faults {
+    silent: Set.of(options.silent.map(name => number_of(name, "section", mill.controllers))),
+    dead: Set.of(options.dead.map(name => number_of(name, "group", mill.switches))),
+  }
+}
+
+fn number_of(name: cli.AnyText, kind: Str, devices: [Device]) -> Size {
+  devices.find_where(device => device.name == name.text())
+    else fail Mistake { message: "the mill has no {kind} named \"{name.text()}\"" }
+}
+
+fn run_drill(mill: Mill, faults: Faults) -> Outcome {
+  played = drill.play(mill, faults)
+  var text = "DRILL: no device is contacted\n"
+  for given in played.orders {
+    word = if given.order is :stop(_, _) { "STOP" } else { "ISOLATE" }
+    text.add("{given.at.ms()} {word} {recipient(mill, given.order).name}\n")
+  }
+
+  is_safe = played.sequencer.is_safe()
+  ending = if is_safe { "safe" } else { "in an alarm" }
+  text.add("\n{report.section_lines(mill, played.sequencer)}")
+  text.add("DRILL: would end {ending} at {played.end.ms()} ms\n")
+  Outcome { text, has_passed: is_safe }
+}

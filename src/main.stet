@@ -1,4 +1,4 @@
-// webstop [--drill [--silent SECTION]... [--dead GROUP]...] MILL.json
+// webstop [--drill [--silent SECTION]... [--dead GROUP]... | --check] MILL.json
 import cli
 import io
 import settings
@@ -61,7 +61,7 @@ fn main() -> u8 {
     }
   }
 
-  if options.drill { return trial.run(machine, options) }
+  if options.drill or options.check { return trial.run(machine, options) }
 
   (exit_code, _) =
     sockets.until_signal([:int, :term, :hup], report_grace, () => stop_machine(machine))

@@ -55,7 +55,10 @@ pub data Options {
   drill: Bool,                // play one shutdown on paper, and contact no device
   silent: List<cli.AnyText>,  // in the drill, this section's controller never answers
   dead: List<cli.AnyText>,    // in the drill, this group's switch never answers
-} where drill or (silent.is_empty() and dead.is_empty()), "--silent and --dead need --drill"
+  check: Bool,                // drill each section as the only silent one, and sum that up
+}
+  where drill or (silent.is_empty() and dead.is_empty()), "--silent and --dead need --drill",
+    not (drill and check), "--drill and --check can't be given together"
 
 pub Options is cli.Cli {
   mill as "MILL.json", silent as "--silent SECTION", dead as "--dead GROUP"

@@ -37,7 +37,7 @@ test "a file that can't be sequenced is refused" {
 
   (file, message) = cases[each(0..cases.size)]
   with_mill(file, () => {
-    run = run_command(each("mill.json", "--drill mill.json"))
+    run = run_command(each("mill.json", "--drill mill.json", "--check mill.json"))
     expect run.exit_code == 2 and run.stdout == ""
     expect run.stderr.contains(message)
     expect Plant.transcript().is_empty()

@@ -2,19 +2,24 @@
 import cli
 import io
 import system
+import ./check { Cut, Finding }
 import ./drill { Faults }
 import ./mill { Device, Mill, Mistake, Options, recipient }
 import ./report
 
-// It has passed if the drill would end safe.
+// It has passed if the drill would end safe, or the check found a group for every section.
 data Outcome { text: Text, has_passed: Bool }
 
 // Whether this word of a command line is one of the options for a trial.
-pub fn is_option(word: Str) -> Bool { word.cut('=').0 is "--drill" | "--silent" | "--dead" }
+pub fn is_option(word: Str) -> Bool {
+  word.cut('=').0 is "--drill" | "--check" | "--silent" | "--dead"
+}
 
 // Nothing is printed until the outcome is known, so that a refusal leaves standard output empty.
 pub fn run(mill: Mill, options: Options) -> u8 {
-  outcome = run_drill(mill, faults_in(options, mill)) catch e {
+  outcome = {
+    if options.check { run_check(mill) } else { run_drill(mill, faults_in(options, mill)) }
+  } catch e {
     message = match e {
       Mistake(mistake) => mistake.message
       drill.TooLong(_) => "a time over {drill.latest_time.ms()} ms is too large to give exactly"
@@ -55,4 +60,30 @@ fn run_drill(mill: Mill, faults: Faults) -> Outcome {
   text.add("\n{report.section_lines(mill, played.sequencer)}")
   text.add("DRILL: would end {ending} at {played.end.ms()} ms\n")
   Outcome { text, has_passed: is_safe }
+}
+
+fn run_check(mill: Mill) -> Outcome {
+  var text = "CHECK: no device is contacted\n", gaps = 0
+  text.add("no fault: {drill.play(mill, Faults {}).end.ms()} ms\n")
+  for section, controller in mill.controllers {
+    finding = check.examine(mill, section)
+    text.add("{controller.name}: {describe(finding, mill)}\n")
+    if finding is :no_group(_) { gaps += 1 }
+  }
+
+  text.add("CHECK: {gaps} of {mill.controllers.size} sections have no group\n")
+  Outcome { text, has_passed: gaps == 0 }
+}
+
+fn describe(finding: Finding, mill: Mill) -> Text {
+  match finding {
+    :no_group(left_running) => "no group, {left_running} left running"
+    :cuts(first, none) => "cuts {describe_cut(first, mill)}; no backup"
+    :cuts(first, some(backup)) =>
+      "cuts {describe_cut(first, mill)}; backup {describe_cut(backup, mill)}"
+  }
+}
+
+fn describe_cut(cut: Cut, mill: Mill) -> Text {
+  "{mill.switches[cut.group].name}, {cut.end.ms()} ms"
 }

@@ -1,4 +1,4 @@
-// Runs the real main's drills beside a simulated plant, which must never hear from them.
+// Runs the real main's drills and checks beside a simulated plant, which must never hear from them.
 import server/scenarios { CommandResult, run_command, start_command }
 import ./plant { FakePlant, Plant, group, mill_file, section, with_mill }
 
@@ -150,6 +150,81 @@ test "any name in the file can be given a fault, even one that looks like an opt
     """)
 }
 
+test "a check shows the sections whose only group wraps around another section" {
+  sections = [
+    section("top former", ms: 2000),
+    section("bottom former", ms: 3000),
+    section("press", ["top former", "bottom former"], ms: 2000),
+    section("dryer 1", ["press"], ms: 5000),
+    section("dryer 2", ["dryer 1"], ms: 5000),
+    section("dryer 3", ["dryer 2"], ms: 5000),
+    section("size press", ["dryer 3"], ms: 2000),
+    section("dryer 4", ["size press"], ms: 5000),
+    section("calender", ["dryer 4"], ms: 2000),
+    section("reel", ["calender"], ms: 4000),
+  ]
+
+  groups = [
+    group("wet end", ["top former", "bottom former", "press"], ms: 1500),
+    group("formers", ["top former", "bottom former"], ms: 1000),
+    group("dryer bus", ["dryer 1", "dryer 2", "dryer 3", "dryer 4"], ms: 1000),
+    group("size press", ["size press"], ms: 1000),
+    group("dry end", ["calender", "reel"], ms: 1000),
+  ]
+
+  expect_trial(mill_file(sections, groups), "--check", 5, """
+    CHECK: no device is contacted
+    no fault: 33000 ms
+    top former: cuts formers, 35000 ms; backup wet end, 34500 ms
+    bottom former: cuts formers, 37000 ms; backup wet end, 36500 ms
+    press: cuts wet end, 36500 ms; no backup
+    dryer 1: no group, 7 left running
+    dryer 2: no group, 6 left running
+    dryer 3: no group, 5 left running
+    size press: cuts size press, 36000 ms; no backup
+    dryer 4: cuts dryer bus, 39000 ms; no backup
+    calender: cuts dry end, 32000 ms; no backup
+    reel: cuts dry end, 38000 ms; no backup
+    CHECK: 3 of 10 sections have no group
+    """)
+}
+
+test "a check passes if every section has a group, even with no backup" {
+  sections = [
+    section("reel", ["press"], ms: 10_800_000),
+    section("wire", ms: 3_600_000),
+    section("press", ["wire"], ms: 7_200_000),
+  ]
+
+  groups = [
+    group("all", ["wire", "press", "reel"], ms: 500),
+    group("w", ["wire"], ms: 100),
+    group("wet end", ["wire", "press"], ms: 300),
+  ]
+
+  expect_trial(mill_file(sections, groups), "--check", 4, """
+    CHECK: no device is contacted
+    no fault: 21600000 ms
+    wire: cuts w, 25200100 ms; backup wet end, 18000400 ms
+    press: cuts wet end, 28800300 ms; backup all, 18000800 ms
+    reel: cuts all, 32400500 ms; no backup
+    CHECK: 0 of 3 sections have no group
+    """)
+}
+
+test "a check waits for a group's feeders, and counts only what's left running" {
+  sections = [section("top", ms: 10), section("bottom"), section("press", ["top", "bottom"])]
+  groups = [group("tp", ["top", "press"]), group("t", ["top"], ms: 5)]
+  expect_trial(mill_file(sections, groups), "--check", 5, """
+    CHECK: no device is contacted
+    no fault: 2000 ms
+    top: cuts t, 2000 ms; backup tp, 3000 ms
+    bottom: no group, 2 left running
+    press: cuts tp, 5000 ms; no backup
+    CHECK: 1 of 3 sections have no group
+    """)
+}
+
 test "a wrong command line is refused, and never becomes a real run" {
   cases: List<(Str, Str)> = [
     ("--silent press mill.json", "--drill"),
@@ -164,6 +239,9 @@ test "a wrong command line is refused, and never becomes a real run" {
     ("mill.json -- --drill", "too many"),
     ("--drill", "MILL.json"),
     ("--drill other.json", "other.json"),
+    ("--check --silent press mill.json", "--drill"),
+    ("--check --drill mill.json", "--drill and --check"),
+    ("--help --check mill.json", "--help"),
     ("--drill --help mill.json", "--help"),
     ("-h --silent=press", "--help"),
     ("--help --dead 'wet end'", "--help"),
@@ -178,9 +256,14 @@ test "a drill that's too long to time exactly is refused" {
   expect_refusal(file, "--drill mill.json", "a time over 1152921504606846 ms is too large")
 }
 
+test "a check is refused, with nothing printed, if only its last drill is too long" {
+  groups = [group("g", ["a"]), group("backup", ["a"], ms: Int.max_value())]
+  expect_refusal(mill_file([section("a")], groups), "--check mill.json", "too large")
+}
+
 test "a trial whose output is lost gives no result" {
   with_mill(two_wires(), () => {
-    process = start_command("{each("--drill", "--drill --silent reel")} mill.json")
+    process = start_command("{each("--drill", "--drill --silent reel", "--check")} mill.json")
     process.close_output()
     expect process.wait_for_exit(1s) == 74
     expect process.stderr().contains("output was lost")

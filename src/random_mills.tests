@@ -3,7 +3,8 @@
 import net
 import random
 import sim
-import server/scenarios { CommandResult, start_command, wait }
+import time
+import server/scenarios { CommandResult, run_command, start_command, wait, write_file }
 import ./layout { Layout }
 import ./plant { FakePlant, Plant, Reaction, group, mill_file, section, with_mill_on }
 import ./referee { Referee, random_layout }
@@ -204,4 +205,111 @@ test "each order reaches its own device at the right time, and the report is tru
 
     return
   }
+}
+
+// Each device answers its first order in time, or never answers. Nothing interrupts the run.
+fn Story.with_faults(self, silent: [Size], dead: [Size], edit rng: random.Rng) -> Story {
+  Story {
+    layout: @layout,
+    controllers: answering_in_time(@controllers, silent, edit rng),
+    switches: answering_in_time(@switches, dead, edit rng),
+    last_second: longest_run,
+  }
+}
+
+fn answering_in_time(devices: [StandIn], faulty: [Size], edit rng: random.Rng) -> List<StandIn> {
+  List.filled_by(devices.size, number => {
+    device = devices[number]
+    delay: Int? = if faulty.has(Size(number)) { none } else { 1 + rng.below(device.timeout) }
+    StandIn { ..device, timeout: device.timeout + 1, delays: [delay, none] }
+  })
+}
+
+// In a drill, a device takes its whole timeout. So this mill's drill has the story's timings.
+fn Story.on_paper(self) -> Story {
+  Story {
+    ..self,
+    controllers: @controllers.map(it => StandIn { ..it, timeout: it.delays[0] else it.timeout }),
+    switches: @switches.map(it => StandIn { ..it, timeout: it.delays[0] else it.timeout }),
+  }
+}
+
+fn Story.stage(self, file: Str, scene: fn()) {
+  with_mill_on((@controllers + @switches).map(device => device.port), file, () => {
+    sim.set_max_delay(0ms)
+    scene()
+  })
+}
+
+fn random_numbers(edit rng: random.Rng, below: Int) -> List<Size> {
+  List.filled_by(rng.below(below + 1), _ => Size(rng.below(below)))
+}
+
+// A line of the plant's transcript, as a drill would word it.
+fn as_drilled(line: Str) -> Text {
+  (seconds, some(order)) = line.cut_text(" at ").0.cut_text(".0 ") else panic("it's on the second")
+  "{seconds.to_int().map(n => n * 1000) else panic("that's a number")} {order}"
+}
+
+// The time from the log's first line to its last, in whole seconds.
+fn length_of(log: Str) -> Int {
+  times = log.lines().map(line => time.parse(line.cut(' ').0) else panic("that's a time"))
+  (times[times.size - 1] - times[0]).seconds()
+}
+
+fn Story.expect_as_drilled(self, options: Str) {
+  drill = run_command("--drill {options} paper.json")
+  expect Plant.transcript().is_empty()
+  real = @run()
+  (orders, some(ending)) = drill.stdout.cut_text("\n\n") else panic("the drill has a report")
+  (log, some(report)) = real.stdout.cut_text("\n\n") else panic("the run has a report")
+  expect orders.lines()[1..].map(line => "{line}").sorted()
+    == Plant.transcript().map(line => as_drilled(line)).sorted()
+
+  expect (real.exit_code, drill.exit_code) is (0, 4) | (1, 5)
+  verdict = if real.exit_code == 0 { "safe" } else { "in an alarm" }
+  states = report.trim_end().cut_last('\n').0
+  expect ending == "{states}\nDRILL: would end {verdict} at {length_of(log) * 1000} ms\n"
+}
+
+test "a drill has the orders, states and end of a real run with the same timings" (seed: u64) {
+  var rng = random.new(seed)
+  loop {
+    drawn = random_story(edit rng)
+    silent = random_numbers(edit rng, drawn.controllers.size)
+    dead = random_numbers(edit rng, drawn.switches.size)
+    story = drawn.with_faults(silent, dead, edit rng)
+    if story.forecast() is none { continue }  // It has a race. drill.tests has those.
+
+    options = silent.map(number => "--silent '{story.controllers[number].name}'")
+      + dead.map(number => "--dead '{story.switches[number].name}'")
+    var same_shuffle = copy rng
+    paper = story.on_paper().file(edit same_shuffle)
+    story.stage(story.file(edit rng), () => {
+      write_file("paper.json", paper)
+      story.expect_as_drilled(options.join(" "))
+    })
+
+    return
+  }
+}
+
+test "whatever its timings, a real run ends safe just if the check found a group" (seed: u64) {
+  var rng = random.new(seed)
+  drawn = random_story(edit rng)
+  silent = Size(rng.below(drawn.controllers.size))
+  story = drawn.with_faults([silent], [], edit rng)
+  story.stage(story.file(edit rng), () => {
+    name = story.controllers[silent].name
+    (_, some(finding)) = run_command("--check mill.json").stdout.cut_text("\n{name}: ")
+      else panic("each section has a line")
+    expect Plant.transcript().is_empty()
+    real = story.run()
+    if finding.starts_with("cuts ") {
+      expect real.exit_code == 0
+    } else {
+      left_running = 1 + real.stdout.count(": not told to stop\n")
+      expect real.exit_code == 1 and finding.starts_with("no group, {left_running} left running\n")
+    }
+  })
 }

@@ -269,3 +269,13 @@ test "a trial whose output is lost gives no result" {
     expect process.stderr().contains("output was lost")
   })
 }
+
+test "whatever fails, a trial contacts no device, and gives a result only with all its output" {
+  with_mill(two_wires(), () => {
+    arguments = "{each("--drill", "--drill --silent reel", "--check")} mill.json"
+    undisturbed = run_command(arguments)
+    run = simulate(() => run_command(arguments))
+    expect Plant.transcript().is_empty() and run.exit_code is not 0 | 1
+    if run.exit_code is 4 | 5 { expect run == undisturbed }
+  })
+}

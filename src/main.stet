@@ -32,7 +32,28 @@ claim never uses Calls.hang_up except [shutdown.hang_up_on_settled]
 claim never uses Sequencer.confirm except [shutdown.coordinate, drill.play]
 claim never uses Sequencer.time_out except [shutdown.coordinate, drill.play]
 
+// Only a real run can reach a device, or give a verdict on the machine.
+claim never uses network except [stop_machine]
+claim never uses report.verdict except [stop_machine]
+
 fn main() -> u8 {
+  // No command line that has an option for a trial leads to a real run.
+  claim before stop_machine(_) {
+    any cli.read<mill.Options>(_, _, _, _, _) returned given {
+      not given.drill and not given.check and given.silent.is_empty() and given.dead.is_empty()
+    }
+  }
+
+  // Nothing else exits with 0 or 1, unless that's std's answer to the command line, as for --help.
+  claim result > 1 or stop_machine called or any cli.report returned code { code == result }
+
+  // A trial is of the machine that was made from the file, and its exit code is the program's.
+  claim before trial.run(used, _) {
+    any mill.check returned made { identical(made, used) }
+  }
+
+  claim every trial.run returned code { code == result }
+
   // The machine that's stopped is the one that was made from the file.
   claim before shutdown.run(used, _) {
     any mill.check returned made { identical(made, used) }

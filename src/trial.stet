@@ -15,8 +15,21 @@ pub fn is_option(word: Str) -> Bool {
   word.cut('=').0 is "--drill" | "--check" | "--silent" | "--dead"
 }
 
+spec fn is_given(outcome: Outcome, exit_code: u8) -> Bool {
+  io.printed() == outcome.text.bytes and (exit_code == 4) == outcome.has_passed
+}
+
 // Nothing is printed until the outcome is known, so that a refusal leaves standard output empty.
 pub fn run(mill: Mill, options: Options) -> u8 {
+  claim result is 2 | 4 | 5 | 74
+  claim if result == 2 { io.write_stdout never called }
+
+  // A result is given only once all of its text has been written.
+  claim if result is 4 | 5 {
+    any run_check returned found { is_given(found, result) }
+      or any run_drill returned found { is_given(found, result) }
+  }
+
   outcome = {
     if options.check { run_check(mill) } else { run_drill(mill, faults_in(options, mill)) }
   } catch e {

@@ -1,6 +1,7 @@
 // Finds out, by drills, what would become of a section if it alone were silent.
 import ./drill { Drill, Faults }
 import ./mill { Mill }
+import ./sequencer { covers }
 
 // A group that a drill ordered, and when that drill ended.
 pub data Cut { group: Size, end: Duration }
@@ -8,6 +9,9 @@ pub data Cut { group: Size, end: Duration }
 pub type Finding = no_group(left_running: Size) | cuts(first: Cut, backup: Cut?)
 
 pub fn examine(mill: Mill, section: Size) -> Finding {
+  // `shutdown.coordinate` claims that this is enough for a real run to end safe.
+  claim if succeeds and result is :cuts(cut, _) { covers(mill.layout, cut.group, section) }
+
   silent = Set.of([section])
   alone = drill.play(mill, Faults { silent })
   first = cut_in(alone, apart_from: none)

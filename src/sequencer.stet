@@ -1,7 +1,7 @@
 // Decides which orders to give. It's told what happened to each, and uses no clock or network.
 import ./layout { Layout }
 
-part outlook
+part cover, outlook
 
 pub type Attempt = first | retry
 

@@ -5,7 +5,7 @@ import tasks
 import ./calls { Calls, OpenCalls }
 import ./devices
 import ./mill { Device, Mill, recipient }
-import ./sequencer { Order, Sequencer, ends_safe_or_in_alarm }
+import ./sequencer { Order, Sequencer, covered_ends_safe, covers, ends_safe_or_in_alarm }
 
 type News = confirmed(Order) | timed_out(Order) | trouble(Order, Text)
 
@@ -115,6 +115,17 @@ fn coordinate(mill: Mill, log: fn(Str)) -> Sequencer {
 
   // An alarm is no reason to end while a silent section could still be cut off.
   claim (result.leaves_none_powered() and not result.is_waiting()) or was_interrupted()
+
+  // One silent section is no cause for an alarm if a group covers it, whatever the timings.
+  claim every section: Int, group: Int {
+    if not was_interrupted()
+        and result.has_no_fault_but(section)
+        and covers(mill.layout, group, section) {
+      result.is_safe()
+    }
+  } by {
+    covered_ends_safe(result, group, section)
+  }
 
   var sequencer = Sequencer.new(mill.layout)
   while not is_interrupted() {

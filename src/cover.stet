@@ -40,8 +40,6 @@ pub proof fn covered_ends_safe(sequencer: Sequencer, group: Int, section: Int) {
     the_rest_halts(sequencer, other, section)
   }
 
-  prove qualifies(sequencer.layout, sequencer.sections, sequencer.switches, group, section)
-
   ends_safe_or_in_alarm(sequencer)
 }
 

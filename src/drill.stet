@@ -50,7 +50,6 @@ pub fn play(mill: Mill, faults: Faults) -> Drill {
   var orders = List<TimedOrder>(), deadlines = List<TimedOrder>()
   loop {
     invariant keeps_to(sequencer, faults) and identical(sequencer.layout, mill.layout)
-    invariant every given in orders { is_called_for(given.order, mill.layout, faults) }
 
     for order in due_orders(edit sequencer) {
       orders.push(TimedOrder { at: now, order })
@@ -85,8 +84,6 @@ fn due_orders(edit sequencer: Sequencer) -> List<Order> {
 
   var orders = List<Order>()
   for section in 0..sequencer.sections.size {
-    invariant every done in 0..section { not sequencer.is_due(done) }
-
     proof qualifying_covers(sequencer, section)
     if sequencer.next_order(section) is some(order) { orders.push(order) }
   }

@@ -68,3 +68,5 @@
 - `--help` is refused beside `--drill`, `--check`, `--silent` or `--dead`, since it exits with 0.
 - The word after `--silent` or `--dead` is the name, even if it starts with a dash.
 - A drill or a check prints nothing until it has finished, and a signal ends it at once.
+- A check's time grows with the cube of the machine's size. A chain of 200 sections with a group each
+  takes under a second, one of 1,000 about 7 seconds, and one of 3,000 about 3 minutes.

@@ -27,6 +27,49 @@ in a line, that may be a device's own words.) Then comes a report, whose last li
 | 1 | An alarm was raised, even if another group then did the job, or the run was interrupted |
 | 2 | The command line or the mill's file is wrong, and no order was sent |
 | 3 | SIGINT, SIGTERM or SIGHUP interrupted it before the machine was safe |
+| 4 | A drill would end safe, or a check found a group for every section |
+| 5 | A drill would end in an alarm, or a check found a section with no group |
+| 74 | A drill's or a check's output couldn't all be written |
+
+## Trying a file without stopping the machine
+`--drill` plays one shutdown on paper, by the real rules, and without waiting. `--silent SECTION` makes
+that controller never answer, and `--dead GROUP` that switch. Both can be repeated. Every other device
+confirms its first order just as its timeout ends. Times are in ms from the start.
+
+    $ tmp/main --drill --silent press demo/mill.json
+    DRILL: no device is contacted
+    0 STOP top wire
+    0 STOP bottom wire
+    500 STOP press
+    1000 STOP press
+    1500 ISOLATE press and dryer
+    2500 STOP reel
+
+    top wire: stopped
+    bottom wire: stopped
+    press: isolated by press and dryer
+    dryer: isolated by press and dryer
+    reel: stopped
+    DRILL: would end safe at 3000 ms
+
+`--check` drills each section as the only silent one. It gives the group that's cut and when that drill
+ends, and then the same for a second drill in which that group's switch is dead too. If there's no
+group, it counts the sections that are left running, including the silent one.
+
+    $ tmp/main --check demo/mill.json
+    CHECK: no device is contacted
+    no fault: 2000 ms
+    top wire: cuts wet end, 3000 ms; no backup
+    bottom wire: cuts wet end, 3000 ms; no backup
+    press: cuts press and dryer, 3000 ms; backup wet end, 4500 ms
+    dryer: cuts press and dryer, 3500 ms; no backup
+    reel: no group, 1 left running
+    CHECK: 1 of 5 sections have no group
+
+- **Addresses aren't tried.** A wrong one, or a device that's down, only shows in a real run.
+- **Other timings may cut other groups, or take longer.** A drill's time isn't the worst case.
+- The limit on a time is 1,152,921,504,606,846 ms, or about 36,000 years. A drill that would go on past
+  that is refused with exit code 2, and so is a check that needs such a drill.
 
 ## The mill's file
 [demo/mill.json](demo/mill.json) is an example. Every field is required.
@@ -86,6 +129,15 @@ and timeouts:
 - The shutdown runs once. If it ends without an interruption, it ends safe or in an alarm. The exit code
   and the report's last line are its verdict.
 
+**Drills and checks** (src/main.stet, src/trial.stet, src/check.stet, src/cover.stet):
+- A command line in which the parser finds `--drill`, `--check`, `--silent` or `--dead`, or which it
+  refuses, starts no real run. Nothing but a real run uses the network, or works out the report's verdict.
+- A drill or a check never exits with 0 or 1. It exits with 4 or 5 only once all its text has been
+  written, and prints nothing if it's refused.
+- A drill uses the real sequencer, so all that's proved of the decisions holds in it.
+- If the check finds a group for a section, a real run in which no other section goes silent and no
+  switch fails ends safe, whatever its timings, unless it's interrupted.
+
 These proofs stop at Stet's library. They don't show that a queue hands over each item once, that a
 sleep lasts its time, or that a signal cancels the tasks. Nor do they cover the one-line functions in
 src/shutdown.stet that call those, or src/calls.stet, which does the hanging up.
@@ -108,3 +160,13 @@ dead switches and races, and random mills in which each device has its own port 
 program is also run on real sockets: with 3,000 sections, with many of them waiting for large groups,
 with hundreds of dead switches, with few open files allowed, with signals, and with a reader that stalls
 or leaves.
+
+Of drills and checks, these are only tested:
+- That a drill has the orders, times and states of a real run with the same timings. On random mills,
+  it's compared with the whole command against the simulated plant. Where things happen at the same
+  instant, which is a race in a real run, it's compared with the referee.
+- That the check says "no group" only if a real run would end in an alarm, and which groups it names.
+- Their wording, their choice between exit codes 4 and 5, and their refusals. That includes `--help`
+  beside one of their options, which would otherwise exit with 0.
+
+The built program also checks chains of 200 sections with 200 groups, and drills one of 3,000.

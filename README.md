@@ -58,11 +58,11 @@ group, it counts the sections that are left running, including the silent one.
 
     $ tmp/main --check demo/mill.json
     CHECK: no device is contacted
-    no fault: 2000 ms
-    top wire: cuts wet end, 3000 ms; no backup
-    bottom wire: cuts wet end, 3000 ms; no backup
-    press: cuts press and dryer, 3000 ms; backup wet end, 4500 ms
-    dryer: cuts press and dryer, 3500 ms; no backup
+    no fault: 2300 ms
+    top wire: cuts wet end, 3300 ms; no backup
+    bottom wire: cuts wet end, 3300 ms; no backup
+    press: cuts press and dryer, 3000 ms; backup wet end, 4800 ms
+    dryer: cuts press and dryer, 4100 ms; no backup
     reel: no group, 1 left running
     CHECK: 1 of 5 sections have no group
 
@@ -132,8 +132,7 @@ and timeouts:
 **Drills and checks** (src/main.stet, src/trial.stet, src/check.stet, src/cover.stet):
 - A command line in which the parser finds `--drill`, `--check`, `--silent` or `--dead`, or which it
   refuses, starts no real run. Nothing but a real run uses the network, or works out the report's verdict.
-- A drill or a check never exits with 0 or 1. It exits with 4 or 5 only once all its text has been
-  written, and prints nothing if it's refused.
+- A drill or a check never exits with 0 or 1. It exits with 4 or 5 only once all its text is written.
 - A drill uses the real sequencer, so all that's proved of the decisions holds in it.
 - If the check finds a group for a section, a real run in which no other section goes silent and no
   switch fails ends safe, whatever its timings, unless it's interrupted.

@@ -1,18 +1,26 @@
 # Notes
 
+## Open question
+- Should a group wait for a running section that feeds only a locked-out member of it? Cutting that
+  member's power again changes nothing, so it might not have to. For now it does wait, as rule 3 says:
+  it's the running section that holds it up, and the lockout is only taken on trust. So a larger group
+  may be cut, or none may qualify, just as without the lockout.
+
 ## Rules that must always hold
-1. No section is told to stop until everything that feeds it is confirmed stopped or isolated.
+1. No section is told to stop until everything that feeds it is confirmed stopped or isolated. That
+   includes whatever feeds it through locked-out sections, which aren't waited for themselves.
 2. A section that misses its acknowledgment is told exactly once more.
 3. Power is cut only for a section that missed both, and only to the smallest listed group that
-   holds it and qualifies. A group qualifies if nothing unconfirmed feeds it from outside, and it
-   hasn't failed. It has failed once its switch's timeout has run out.
+   holds it and qualifies. A group qualifies if nothing unconfirmed feeds it from outside, directly or
+   through locked-out sections, and it hasn't failed. It has failed once its switch's timeout has run out.
 4. A silent section never goes without a group while one that holds it qualifies. If its group fails,
    it takes the next at once, and gets no more stop orders. It's never left powered in the hope of a
    smaller cut, or because another isolation is under way.
 5. No switch is ordered twice, even if it refused the connection.
 6. A late reply changes nothing.
-7. The machine is reported safe only if every section is confirmed stopped or isolated, and never
-   after an alarm. Each failed switch raises one at once, even if another group then does its job.
+7. The machine is reported safe only if every section is confirmed stopped or isolated, or is locked
+   out, and never after an alarm. Each failed switch raises one at once, even if another group then does
+   its job.
 8. A section never waits for one that it doesn't depend on, and every run ends, safe or in an alarm.
 9. An interrupted run gives no more orders, and reports each section's last known state.
 10. A command line with `--drill`, `--check`, `--silent` or `--dead`, even a refused one, never contacts
@@ -21,6 +29,10 @@
 11. A drill gives the orders and states that a real run would with the same timings.
 12. If the check finds a group for a section, a real run in which every other device confirms in time
     ends safe.
+13. A locked-out section is never sent an order, and no power is cut on its account. It never itself
+    holds up a section, keeps a group from qualifying, or keeps a run from ending safe.
+14. A section is reported as locked out if `--locked-out` names it, however the run ends, and never
+    otherwise.
 
 ## Other rules
 - After an alarm, every section that can still be stopped in order is stopped.
@@ -35,9 +47,10 @@
 - At an interruption, a silent section is reported with the group that it's relying on as unconfirmed.
   If it has none, it's `silent, waiting for a group`. That includes one whose retry or switch timed
   out in the same instant as the signal.
-- A group's size is the number of sections that it lists, whether or not they've stopped.
+- A group's size is the number of sections that it lists, whether or not they've stopped or are
+  locked out.
 - Until a group's isolation is confirmed, its other sections still get their stop orders in turn.
-  Afterward they get none, and are all reported as isolated.
+  Afterward they get none, and are all reported as isolated, unless they're locked out.
 - The file is refused if it has no sections, a circle, an unknown field or section, a repeated name,
   an empty group, a timeout under 1 ms, or a name that's empty, padded or unprintable.
   With STET_UNKNOWN_KEYS=warn in the environment, an unknown field is only warned about.
@@ -66,7 +79,8 @@
   timeout that it never waits out does no harm. A check is refused if any of its drills would be, even
   one whose time it wouldn't print.
 - `--help` is refused beside `--drill`, `--check`, `--silent` or `--dead`, since it exits with 0.
-- The word after `--silent` or `--dead` is the name, even if it starts with a dash.
+  Beside `--locked-out` alone, it prints the help, as it does beside a real run's file.
+- The word after `--silent`, `--dead` or `--locked-out` is the name, even if it starts with a dash.
 - A drill or a check prints nothing until it has finished, and a signal ends it at once.
 - A check's time grows with the cube of the machine's size. A chain of 200 sections with a group each
   takes under a second, one of 1,000 about 7 seconds, and one of 3,000 about 3 minutes.

@@ -1,11 +1,16 @@
-// The shape of a paper machine: which sections feed which, and which can be isolated together.
+// The shape of a paper machine: which sections feed which, which can be isolated together, and
+// which are locked out.
 
 // Sections are numbered upstream first, so the web can't run in a circle. Groups are numbered as
 // the mill listed them.
 pub type Layout {
   pub readonly feeders: List<List<Size>>,  // For each section, the sections that feed it directly.
-  pub readonly groups: List<List<Size>>,  // For each group, its sections.
-  inlets: List<List<Size>>,  // For each group, the sections that feed it from outside.
+  pub readonly groups: List<List<Size>>,   // For each group, its sections.
+  pub readonly locked_out: Set<Size>,
+  // For each section, the sections in service that feed it, directly or through locked-out ones.
+  // The web still runs through those, so a lockout mustn't hide what's upstream of it.
+  pub readonly live_feeders: List<List<Size>>,
+  inlets: List<List<Size>>,  // For each group, the live feeders that are outside it.
 }
   where every section in 0..feeders.size {
     every feeder in feeders[section] { feeder < section }
@@ -13,8 +18,35 @@ pub type Layout {
     every members in groups {
       every member in members { member < feeders.size }
     }
-  claim @inlets.size == @groups.size
-  claim every group, members in @groups { are_inlets(@inlets[group], members, @feeders) }
+  claim @live_feeders.size == @feeders.size and @inlets.size == @groups.size
+  claim every section, found in @live_feeders {
+    every feeder in found { feeder < section and not @locked_out.has(feeder) }
+  }
+  claim every section, found in @live_feeders {
+    are_live_feeders(found, @feeders[section], @locked_out, @live_feeders)
+  }
+  claim every group, members in @groups { are_inlets(@inlets[group], members, @live_feeders) }
+
+// Whether `found` is `direct`, with each locked-out section replaced by its own live feeders.
+spec fn are_live_feeders(
+  found: [Size],
+  direct: [Size],
+  locked_out: Set<Size>,
+  live_feeders: [List<Size>],
+) -> Bool {
+  every feeder in direct {
+    if locked_out.has(feeder) {
+      feeder < live_feeders.size and every source in live_feeders[feeder] { found.has(source) }
+    } else {
+      found.has(feeder)
+    }
+  }
+    and every source in found {
+      any feeder in direct {
+        if locked_out.has(feeder) { live_feeders[feeder].has(source) } else { feeder == source }
+      }
+    }
+}
 
 spec fn are_inlets(inlets: [Size], members: [Size], feeders: [List<Size>]) -> Bool {
   every inlet in inlets {
@@ -25,11 +57,32 @@ spec fn are_inlets(inlets: [Size], members: [Size], feeders: [List<Size>]) -> Bo
     }
 }
 
-pub fn Layout.new(take feeders: List<List<Size>>, take groups: List<List<Size>>) -> Layout {
+pub fn Layout.new(
+  take feeders: List<List<Size>>,
+  take groups: List<List<Size>>,
+  take locked_out: Set<Size> = Set(),
+) -> Layout {
   claim result.feeders == old feeders and result.groups == old groups
+  claim identical(result.locked_out, old locked_out)
 
-  inlets = groups.map(members => inlets_of(members, feeders))
-  Layout { feeders, groups, inlets }
+  var live_feeders = List<List<Size>>()
+  for direct in feeders {
+    live_feeders.push(look_through(direct, locked_out, live_feeders))
+  }
+
+  inlets = groups.map(members => inlets_of(members, live_feeders))
+  Layout { feeders, groups, locked_out, live_feeders, inlets }
+}
+
+fn look_through(direct: [Size], locked_out: Set<Size>, live_feeders: [List<Size>]) -> List<Size> {
+  claim are_live_feeders(result, direct, locked_out, live_feeders)
+
+  var found = Set<Size>()
+  for feeder in direct {
+    if locked_out.has(feeder) { found.extend(live_feeders[feeder]) } else { _ = found.add(feeder) }
+  }
+
+  found.keys()
 }
 
 fn inlets_of(members: [Size], feeders: [List<Size>]) -> List<Size> {

@@ -2,12 +2,12 @@
 // check's drill can speak for every real run. There's no code here.
 part of sequencer
 
-// Whether this section is `source`, or is fed by it from however far upstream.
+// Whether this section is `source`, or has to wait for it from however far upstream.
 spec fn depends_on(layout: Layout, section: Int, source: Int) -> Bool {
   decreases max(section, 0)
 
   section == source
-    or (0 <= section < layout.feeders.size and any feeder in layout.feeders[section] {
+    or (0 <= section < layout.feeders.size and any feeder in layout.live_feeders[section] {
       feeder < section and depends_on(layout, feeder, source)
     })
 }
@@ -15,7 +15,7 @@ spec fn depends_on(layout: Layout, section: Int, source: Int) -> Bool {
 // Whether this group holds the section, and all that feeds it from outside can stop without that.
 pub spec fn covers(layout: Layout, group: Int, section: Int) -> Bool {
   is_member(layout, group, section) and every member in layout.groups[group] {
-    every feeder in layout.feeders[member] {
+    every feeder in layout.live_feeders[member] {
       layout.groups[group].has(feeder) or not depends_on(layout, feeder, section)
     }
   }
@@ -49,20 +49,21 @@ proof fn the_rest_halts(sequencer: Sequencer, section: Int, silent: Int) {
   claim depends_on(sequencer.layout, section, silent) or halted(sequencer.sections[section])
   decreases section
 
-  prove every feeder in sequencer.layout.feeders[section] {
+  prove every feeder in sequencer.layout.live_feeders[section] {
     depends_on(sequencer.layout, feeder, silent) or halted(sequencer.sections[feeder])
   } by {
     the_rest_halts(sequencer, feeder, silent)
   }
 }
 
-// Nothing that depends on a section is confirmed before it.
+// Nothing in service that depends on a section is confirmed before it.
 proof fn dependents_wait(sequencer: Sequencer, section: Int, source: Int) {
   require 0 <= section < sequencer.sections.size and not halted_at(sequencer.sections, source)
-  claim not (halted(sequencer.sections[section]) and depends_on(sequencer.layout, section, source))
+  claim not (sequencer.sections[section] is :stopped | :isolated(_)
+    and depends_on(sequencer.layout, section, source))
   decreases section
 
-  prove every feeder in sequencer.layout.feeders[section] {
+  prove every feeder in sequencer.layout.live_feeders[section] {
     not (halted(sequencer.sections[feeder]) and depends_on(sequencer.layout, feeder, source))
   } by {
     dependents_wait(sequencer, feeder, source)
@@ -81,7 +82,8 @@ pub proof fn qualifying_covers(sequencer: Sequencer, section: Int) {
 
   if sequencer.sections[section] is :silent {
     prove every other in 0..sequencer.sections.size {
-      not (halted(sequencer.sections[other]) and depends_on(sequencer.layout, other, section))
+      not (sequencer.sections[other] is :stopped | :isolated(_)
+        and depends_on(sequencer.layout, other, section))
     } by {
       dependents_wait(sequencer, other, section)
     }

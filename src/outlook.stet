@@ -7,14 +7,14 @@ spec fn may_be_told(layout: Layout, sections: [Status], hope: [Bool], section: I
   0 <= section < sections.size
     and section < layout.feeders.size
     and sections[section] is :running | :ordered(_) | :retry_due
-    and every feeder in layout.feeders[section] { hopeful(hope, feeder) }
+    and every feeder in layout.live_feeders[section] { hopeful(hope, feeder) }
 }
 
 spec fn may_qualify(layout: Layout, switches: [Switch], hope: [Bool], group: Int) -> Bool {
   0 <= group < layout.groups.size
     and not has_failed(switches, group)
     and every member in layout.groups[group] {
-      every feeder in layout.feeders[member] {
+      every feeder in layout.live_feeders[member] {
         hopeful(hope, feeder) or layout.groups[group].has(feeder)
       }
     }
@@ -132,7 +132,7 @@ fn Sequencer.reach_by_isolating(self, edit reached: List<Bool>) -> Bool {
 // Whether this section has a stop order out, or will get one once the `reached` ones are confirmed.
 fn Sequencer.may_answer(self, section: Size, reached: [Bool]) -> Bool {
   @sections[section] is :running | :ordered(_) | :retry_due
-    and @layout.feeders[section].all(feeder => reached[feeder])
+    and @layout.live_feeders[section].all(feeder => reached[feeder])
 }
 
 // Whether this group would qualify then, and has an order out or a section that could call for one.

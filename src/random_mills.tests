@@ -89,6 +89,7 @@ fn Story.wording(self, referee: Referee, section_number: Size) -> Text {
     }
     :stopped => "stopped"
     :isolated(number) => "isolated by {@switches[number].name}"
+    :locked_out => "locked out"
   }
 }
 

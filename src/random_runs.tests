@@ -1,14 +1,14 @@
 // Plays random machines against the sequencer, and has the referee judge every step.
 import random
-import ./referee { Referee, random_layout }
+import ./layout { Layout }
+import ./referee { Referee, random_layout, with_random_lockouts }
 import ./sequencer { Order, Sequencer }
 
 type Happening = reply(Order) | timeout(Order)
 
 // Every order times out sooner or later, and some get a reply, before that or after. On some
 // machines few do, so that failures pile up.
-fn play(edit rng: random.Rng) {
-  layout = random_layout(edit rng)
+fn play(layout: Layout, edit rng: random.Rng) {
   size = layout.feeders.size
   most_replies = 1 + rng.below(3)
   var sequencer = Sequencer.new(layout), coming = List<Happening>()
@@ -47,5 +47,12 @@ fn play(edit rng: random.Rng) {
 
 test "every rule holds on random machines, whatever the timing" (seed: u64) {
   var rng = random.new(seed)
-  for _ in 0..40 { play(edit rng) }
+  for _ in 0..40 { play(random_layout(edit rng), edit rng) }
+}
+
+test "every rule holds with sections locked out, whatever the timing" (seed: u64) {
+  var rng = random.new(seed)
+  for _ in 0..40 {
+    play(with_random_lockouts(random_layout(edit rng), edit rng), edit rng)
+  }
 }

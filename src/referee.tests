@@ -8,7 +8,7 @@ pub type Referee {
   layout: Layout,
   stop_orders: List<Int>,
   misses: List<Int>,
-  confirmed: Set<Size> = Set(),
+  confirmed: Set<Size>,  // A locked-out section is in this from the start.
   cut_by: Map<Size, Size> = Map(),
   cut_orders: Set<Size> = Set(),
   cuts_awaited: Set<Size> = Set(),
@@ -19,7 +19,12 @@ pub type Referee {
 
 pub fn Referee.new(layout: Layout) -> Referee {
   size = layout.feeders.size
-  Referee { layout, stop_orders: List.filled(size, 0), misses: List.filled(size, 0) }
+  Referee {
+    layout,
+    stop_orders: List.filled(size, 0),
+    misses: List.filled(size, 0),
+    confirmed: layout.locked_out,
+  }
 }
 
 fn Referee.upstream(self, section: Size) -> Set<Size> {
@@ -170,6 +175,7 @@ pub fn Referee.end_round(edit self) -> List<Size> {
 }
 
 pub fn Referee.status(self, section: Size) -> Status {
+  if @layout.locked_out.has(section) { return :locked_out }
   if @cut_by.get(section) is some(group) { return :isolated(group) }
   if @confirmed.has(section) { return :stopped }
   if @stranded.has(section) { return :stranded }
@@ -217,4 +223,11 @@ pub fn random_layout(edit rng: random.Rng) -> Layout {
   feeders = List.filled_by(size, section => random_subset(edit rng, section, 3))
   groups = List.filled_by(rng.below(9), _ => random_subset(edit rng, size, 2))
   Layout(feeders, groups)
+}
+
+// The same machine with some of its sections locked out, but never all.
+pub fn with_random_lockouts(layout: Layout, edit rng: random.Rng) -> Layout {
+  in_service = rng.below(layout.feeders.size)
+  locked_out = random_subset(edit rng, layout.feeders.size, 2 + rng.below(2))
+  Layout(layout.feeders, layout.groups, Set.of(locked_out.filter(section => section != in_service)))
 }

@@ -10,7 +10,7 @@ pub table Verdict | exit_code: u8 | message: Str {
 
 pub fn verdict(sequencer: Sequencer) -> Verdict {
   claim if result is :safe or result.exit_code == 0 {
-    every status in sequencer.sections { status is :stopped | :isolated(_) }
+    every status in sequencer.sections { status is :stopped | :isolated(_) | :locked_out }
   }
 
   claim (result is :alarm) == sequencer.has_alarm
@@ -35,6 +35,8 @@ pub fn section_lines(mill: Mill, sequencer: Sequencer) -> Text {
 }
 
 fn describe(section: Size, sequencer: Sequencer, mill: Mill) -> Text {
+  claim (result == "locked out") == sequencer.layout.locked_out.has(section)
+
   match sequencer.sections[section] {
     :running => "not told to stop"
     :ordered(_) | :retry_due => "told to stop, unconfirmed"
@@ -46,6 +48,7 @@ fn describe(section: Size, sequencer: Sequencer, mill: Mill) -> Text {
     }
     :stopped => "stopped"
     :isolated(group) => "isolated by {mill.switches[group].name}"
+    :locked_out => "locked out"
   }
 }
 

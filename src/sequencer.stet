@@ -14,8 +14,9 @@ pub type Status =
   | stranded                // It's silent, and no group can be isolated for it.
   | stopped
   | isolated(group: Size)
+  | locked_out  // The crew's word is that it's isolated already.
 
-pub fn Status.is_confirmed(self) -> Bool { self is :stopped | :isolated(_) }
+pub fn Status.is_confirmed(self) -> Bool { self is :stopped | :isolated(_) | :locked_out }
 
 // What's known of a group's isolation switch. If it's `unconfirmed`, the group has failed.
 pub type Switch = unused | ordered | confirmed | unconfirmed
@@ -31,9 +32,13 @@ pub unique type Sequencer {
   hope: ProofOnly<List<Bool>>,  // The latest `best_case`, which only proofs keep.
 }
   claim @sections.size == @layout.feeders.size and @switches.size == @layout.groups.size
+  // Just the sections that the crew named are locked out, from start to end.
+  claim every section, status in @sections {
+    (status is :locked_out) == @layout.locked_out.has(section)
+  }
   // Nothing has been done to a section while something that feeds it may still be running.
   claim every section in 0..@sections.size {
-    @sections[section] is :running or feeders_halted(@layout, @sections, section)
+    @sections[section] is :running | :locked_out or feeders_halted(@layout, @sections, section)
   }
   claim every group in 0..@switches.size {
     @switches[group] is :unused or safe_to_cut(@layout, @sections, group)
@@ -44,7 +49,7 @@ pub unique type Sequencer {
   }
   claim every group in 0..@switches.size {
     if @switches[group] is :confirmed {
-      every member in @layout.groups[group] { @sections[member] is :isolated(_) }
+      every member in @layout.groups[group] { @sections[member] is :isolated(_) | :locked_out }
     }
   }
   // An alarm is raised for these two causes, and for nothing else.
@@ -94,7 +99,7 @@ pub unique type Sequencer {
     }
   }
 
-spec fn halted(status: Status) -> Bool { status is :stopped | :isolated(_) }
+spec fn halted(status: Status) -> Bool { status is :stopped | :isolated(_) | :locked_out }
 
 spec fn halted_at(sections: [Status], section: Int) -> Bool {
   0 <= section < sections.size and halted(sections[section])
@@ -102,12 +107,12 @@ spec fn halted_at(sections: [Status], section: Int) -> Bool {
 
 spec fn feeders_halted(layout: Layout, sections: [Status], section: Int) -> Bool {
   0 <= section < layout.feeders.size
-    and every feeder in layout.feeders[section] { halted_at(sections, feeder) }
+    and every feeder in layout.live_feeders[section] { halted_at(sections, feeder) }
 }
 
 spec fn safe_to_cut(layout: Layout, sections: [Status], group: Int) -> Bool {
   0 <= group < layout.groups.size and every member in layout.groups[group] {
-    every feeder in layout.feeders[member] {
+    every feeder in layout.live_feeders[member] {
       halted_at(sections, feeder) or layout.groups[group].has(feeder)
     }
   }
@@ -159,7 +164,7 @@ pub spec fn Sequencer.is_due(self, section: Int) -> Bool {
     :running => feeders_halted(@layout, @sections, section)
     :retry_due => true
     :silent => not has_no_group(@layout, @sections, @switches, section)
-    :ordered(_) | :isolating(_) | :stranded | :stopped | :isolated(_) => false
+    :ordered(_) | :isolating(_) | :stranded | :stopped | :isolated(_) | :locked_out => false
   }
 }
 
@@ -191,14 +196,14 @@ pub spec fn Sequencer.is_finished(self) -> Bool {
 }
 
 spec fn may_follow(was: Status, now: Status, switches: [Switch]) -> Bool {
-  now == was or (now is :isolated(_) and was is not :stranded) or match was {
+  now == was or (now is :isolated(_) and was is not :stranded | :locked_out) or match was {
     :running => now is :ordered(:first)
     :ordered(:first) => now is :retry_due | :stopped
     :retry_due => now is :ordered(:retry) | :stopped
     :ordered(:retry) => now is :silent | :stopped
     :silent => now is :isolating(_) | :stranded
     :isolating(group) => now is :silent and has_failed(switches, group)
-    :stranded | :stopped | :isolated(_) => false
+    :stranded | :stopped | :isolated(_) | :locked_out => false
   }
 }
 
@@ -230,12 +235,14 @@ spec fn is_member(layout: Layout, group: Int, section: Int) -> Bool {
 }
 
 // The web is never driven into a section that has been told to stop or cut off, from however far
-// upstream. Each section in `path` is fed by the next.
+// upstream, and through however many locked-out sections. Each section in `path` is fed by the
+// next.
 pub proof fn nothing_runs_upstream(sequencer: Sequencer, path: [Size]) {
   require path.size > 0, every section in path { section < sequencer.sections.size }
   require every at in 1..path.size { sequencer.layout.feeders[path[at - 1]].has(path[at]) }
-  require sequencer.sections[path[0]] is not :running
+  require sequencer.sections[path[0]] is not :running | :locked_out
   claim every at in 1..path.size { halted(sequencer.sections[path[at]]) }
+  claim feeders_halted(sequencer.layout, sequencer.sections, path[path.size - 1])
 
   if path.size > 1 { nothing_runs_upstream(sequencer, path[..path.size - 1]) }
 }
@@ -248,11 +255,13 @@ pub proof fn ends_safe_or_in_alarm(sequencer: Sequencer) {
 
 pub fn Sequencer.new(take layout: Layout) -> Sequencer {
   claim identical(result.layout, old layout) and not result.has_alarm
-  claim every status in result.sections { status is :running }
+  claim every status in result.sections { status is :running | :locked_out }
   claim every switch in result.switches { switch is :unused }
 
   Sequencer {
-    sections: List.filled(layout.section_count(), Status.running),
+    sections: List.filled_by(layout.section_count(), section => {
+      if layout.locked_out.has(section) { Status.locked_out } else { Status.running }
+    }),
     switches: List.filled(layout.groups.size, Switch.unused),
     hope: proof_only(layout.feeders.map(_ => true)),
     layout,
@@ -262,6 +271,10 @@ pub fn Sequencer.new(take layout: Layout) -> Sequencer {
 // Returns the order that this section calls for now, if any, and counts it as given.
 pub fn Sequencer.next_order(edit self, section: Size) -> Order? {
   require section < @sections.size
+
+  // A locked-out section calls for no stop order, and for no group.
+  claim if @layout.locked_out.has(section) { result is none }
+
   claim if result is some(:stop(told, attempt)) {
     told == section
       and @sections[section] == :ordered(attempt)
@@ -312,7 +325,7 @@ pub fn Sequencer.next_order(edit self, section: Size) -> Order? {
 }
 
 fn Sequencer.is_unfed(self, section: Size) -> Bool {
-  @layout.feeders[section].all(feeder => @sections[feeder].is_confirmed())
+  @layout.live_feeders[section].all(feeder => @sections[feeder].is_confirmed())
 }
 
 fn Sequencer.order_stop(edit self, section: Size, attempt: Attempt) -> Order {
@@ -408,7 +421,13 @@ pub fn Sequencer.confirm(edit self, order: Order) -> Bool {
     every section in 0..@sections.size {
       @sections[section] == match order {
         :stop(told, _) if told == section => :stopped
-        :isolate(group) if @layout.groups[group].has(section) => :isolated(group)
+        :isolate(group) if @layout.groups[group].has(section) => if @layout.locked_out.has(
+          section
+        ) {
+          :locked_out
+        } else {
+          :isolated(group)
+        }
         else => (old @sections)[section]
       }
     }
@@ -424,7 +443,9 @@ pub fn Sequencer.confirm(edit self, order: Order) -> Bool {
     :stop(section, _) => @sections[section] = :stopped
     :isolate(group) => {
       @switches[group] = :confirmed
-      for member in @layout.groups[group] { @sections[member] = :isolated(group) }
+      for member in @layout.groups[group] {
+        if @sections[member] is not :locked_out { @sections[member] = :isolated(group) }
+      }
     }
   }
 

@@ -17,8 +17,12 @@ fn Sequencer.miss_both(edit self, section: Size) {
 }
 
 // Returns a sequencer that has given its first orders.
-fn started(feeders: List<List<Size>>, groups: List<List<Size>> = []) -> Sequencer {
-  var sequencer = Sequencer.new(Layout(feeders, groups))
+fn started(
+  feeders: List<List<Size>>,
+  groups: List<List<Size>> = [],
+  locked_out: [Size] = [],
+) -> Sequencer {
+  var sequencer = Sequencer.new(Layout(feeders, groups, Set.of(locked_out)))
   _ = sequencer.orders()
   sequencer
 }
@@ -231,4 +235,40 @@ test "a section whose only group has already failed is given up on" {
   expect sequencer.orders() == []
   expect sequencer.strand_hopeless() == [0, 1]
   expect sequencer.smallest_failed_group(each(0, 1)) == 0
+}
+
+test "what a locked-out section feeds still waits for what feeds that" {
+  var sequencer = started([[], [0], [1], [2]], locked_out: [1, 2])
+  expect sequencer.sections == [:ordered(:first), :locked_out, :locked_out, :running]
+  expect not sequencer.confirm(:stop(1, :first)) and not sequencer.time_out(:stop(1, :first))
+  sequencer.answer(0)
+  expect sequencer.orders() == [:stop(3, :first)]
+  sequencer.answer(3)
+  expect sequencer.is_safe()
+}
+
+test "a group that wraps around a locked-out section qualifies" {
+  var sequencer = started([[], [0], [1]], [[0, 1, 2], [0, 2]], locked_out: [1])
+  sequencer.miss_both(0)
+  expect sequencer.orders() == [:isolate(1)]
+  expect sequencer.confirm(:isolate(1)) and sequencer.is_safe()
+}
+
+test "a locked-out section counts toward its group's size, and stays locked out when that's cut" {
+  var sequencer = started([[], [], [], []], [[0, 1, 2], [0, 3]], locked_out: [1, 2])
+  sequencer.miss_both(0)
+  expect sequencer.orders() == [:isolate(1)]
+  expect sequencer.time_out(:isolate(1))
+  expect sequencer.orders() == [:isolate(0)]
+  expect sequencer.confirm(:isolate(0))
+  expect sequencer.sections == [:isolated(0), :locked_out, :locked_out, :ordered(:first)]
+}
+
+test "a group waits for what feeds it from outside, through a locked-out section or into one" {
+  members: List<Size> = if each(true, false) { [0, 3] } else { [0, 2] }
+  var sequencer = started([[], [], [1], [2]], [members], locked_out: [2])
+  sequencer.miss_both(0)
+  expect sequencer.orders() == [] and sequencer.strand_hopeless() == []
+  sequencer.answer(1)
+  expect sequencer.orders() == [:isolate(0), :stop(3, :first)]
 }

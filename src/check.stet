@@ -6,12 +6,16 @@ import ./sequencer { covers }
 // A group that a drill ordered, and when that drill ended.
 pub data Cut { group: Size, end: Duration }
 
-pub type Finding = no_group(left_running: Size) | cuts(first: Cut, backup: Cut?)
+pub type Finding = locked_out | no_group(left_running: Size) | cuts(first: Cut, backup: Cut?)
 
 pub fn examine(mill: Mill, section: Size) -> Finding {
   // `shutdown.coordinate` claims that this is enough for a real run to end safe.
   claim if succeeds and result is :cuts(cut, _) { covers(mill.layout, cut.group, section) }
+  claim if succeeds {
+    (result is :locked_out) == mill.layout.locked_out.has(section)
+  }
 
+  if mill.layout.locked_out.has(section) { return :locked_out }
   silent = Set.of([section])
   alone = drill.play(mill, Faults { silent })
   first = cut_in(alone, apart_from: none)

@@ -1,4 +1,5 @@
-// webstop [--drill [--silent SECTION]... [--dead GROUP]... | --check] MILL.json
+// webstop [--drill [--silent SECTION]... [--dead GROUP]... | --check]
+//   [--locked-out SECTION]... MILL.json
 import cli
 import io
 import settings

@@ -52,16 +52,20 @@ pub fn recipient(mill: Mill, order: Order) -> read Device {
 // Stops a paper machine's sections after a sheet break, upstream first.
 pub data Options {
   mill: cli.File,
-  drill: Bool,                // play one shutdown on paper, and contact no device
-  silent: List<cli.AnyText>,  // in the drill, this section's controller never answers
-  dead: List<cli.AnyText>,    // in the drill, this group's switch never answers
-  check: Bool,                // drill each section as the only silent one, and sum that up
+  locked_out: List<cli.AnyText>,  // this section is already isolated, so it gets no order
+  drill: Bool,                    // play one shutdown on paper, and contact no device
+  silent: List<cli.AnyText>,      // in the drill, this section's controller never answers
+  dead: List<cli.AnyText>,        // in the drill, this group's switch never answers
+  check: Bool,                    // drill each section as the only silent one, and sum that up
 }
   where drill or (silent.is_empty() and dead.is_empty()), "--silent and --dead need --drill",
     not (drill and check), "--drill and --check can't be given together"
 
 pub Options is cli.Cli {
-  mill as "MILL.json", silent as "--silent SECTION", dead as "--dead GROUP"
+  mill as "MILL.json",
+  locked_out as "--locked-out SECTION",
+  silent as "--silent SECTION",
+  dead as "--dead GROUP"
 }
 
 pub data Mistake { message: Text }
@@ -121,13 +125,24 @@ spec fn are_numbers_of(sections: [Size], names: [Name], numbers: Map<Text, Size>
   sections.size == names.size and every at, name in names { numbers.get(name) == sections[at] }
 }
 
-// Reads the file that the command line names.
+// Reads the file that the command line names, and locks out the sections that it names.
 pub fn load() -> Mill {
-  settings.load(() => check(settings.read_json<MillFile>(cli.given<Options>().mill.path())))
+  settings.load(() => {
+    options = cli.given<Options>()
+    check(settings.read_json<MillFile>(options.mill.path()), options.locked_out)
+  })
 }
 
-fn check(file: MillFile) -> Mill {
+fn check(file: MillFile, locked_out: [cli.AnyText]) -> Mill {
   claim if succeeds { is_faithful(result, file) }
+
+  // A section is locked out if it was named, and never otherwise.
+  claim if succeeds {
+    every section, controller in result.controllers {
+      result.layout.locked_out.has(section)
+        == any name in locked_out { name.text() == controller.name }
+    }
+  }
 
   if file.sections.is_empty() { fail Mistake { message: "there are no sections" } }
   _ = number_names("group", file.groups.map(group => group.name))
@@ -137,6 +152,7 @@ fn check(file: MillFile) -> Mill {
   layout = Layout(
     feeders: sections.map(section => feeders_of(section, numbers)),
     groups: file.groups.map(group => members_of(group, numbers)),
+    locked_out: lockouts_of(locked_out, numbers),
   )
 
   mill = Mill {
@@ -202,6 +218,18 @@ fn members_of(group: GroupEntry, numbers: Map<Text, Size>) -> List<Size> {
   }
 
   look_up(group.sections, numbers, "group {group.name}")
+}
+
+fn lockouts_of(names: [cli.AnyText], numbers: Map<Text, Size>) -> Set<Size> {
+  var found = Set<Size>()
+  for name in names {
+    number = numbers.get(name.text())
+      else fail Mistake { message: "the mill has no section named \"{name.text()}\"" }
+    _ = found.add(number)
+  }
+
+  if found.size == numbers.size { fail Mistake { message: "every section is locked out" } }
+  found
 }
 
 // A repeated name is refused, because it would make a group look larger than it is.

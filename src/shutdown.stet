@@ -75,6 +75,11 @@ fn coordinate(mill: Mill, log: fn(Str)) -> Sequencer {
     last Sequencer.next_order returned some(given) and given == order
   }
 
+  // None is for a locked-out section.
+  claim before send(order) {
+    if order is :stop(section, _) { not mill.layout.locked_out.has(section) }
+  }
+
   // None goes out twice.
   claim before send(_) {
     after send returned _ { Sequencer.next_order returned some(_) }
@@ -125,6 +130,10 @@ fn coordinate(mill: Mill, log: fn(Str)) -> Sequencer {
     }
   } by {
     covered_ends_safe(result, group, section)
+  }
+
+  for section, controller in mill.controllers {
+    if mill.layout.locked_out.has(section) { log("section {controller.name}: locked out") }
   }
 
   var sequencer = Sequencer.new(mill.layout)

@@ -49,8 +49,14 @@ pub fn run(mill: Mill, options: Options) -> u8 {
 }
 
 fn faults_in(options: Options, mill: Mill) -> Faults {
+  silent = options.silent.map(name => number_of(name, "section", mill.controllers))
+  if silent.first_where(section => mill.layout.locked_out.has(section)) is some(both) {
+    name = mill.controllers[both].name
+    fail Mistake { message: "section \"{name}\" can't be both silent and locked out" }
+  }
+
   Faults {
-    silent: Set.of(options.silent.map(name => number_of(name, "section", mill.controllers))),
+    silent: Set.of(silent),
     dead: Set.of(options.dead.map(name => number_of(name, "group", mill.switches))),
   }
 }
@@ -90,6 +96,7 @@ fn run_check(mill: Mill) -> Outcome {
 
 fn describe(finding: Finding, mill: Mill) -> Text {
   match finding {
+    :locked_out => "locked out"
     :no_group(left_running) => "no group, {left_running} left running"
     :cuts(first, none) => "cuts {describe_cut(first, mill)}; no backup"
     :cuts(first, some(backup)) =>

@@ -3,7 +3,7 @@ import random
 import settings
 import ./layout { Layout }
 import ./mill { Device }
-import ./referee { Referee, random_layout }
+import ./referee { Referee, random_layout, with_random_lockouts }
 
 fn devices(timeouts: [Int]) -> List<Device> {
   address = settings.parse_peer("127.0.0.1:7000") else panic("that's an address")
@@ -58,15 +58,23 @@ fn expect_as_refereed(mill: Mill, faults: Faults) {
 }
 
 // The timeouts are short, so that much happens at the same instant.
+fn try_random_faults(layout: Layout, edit rng: random.Rng) {
+  controllers = devices(layout.feeders.map(_ => 1 + rng.below(4)))
+  switches = devices(layout.groups.map(_ => 1 + rng.below(4)))
+  silent = random_faults(edit rng, controllers.size)
+  dead = random_faults(edit rng, switches.size)
+  expect_as_refereed(Mill { layout, controllers, switches }, Faults { silent, dead })
+}
+
 test "a drill's orders, states and end are the referee's, on random machines" (seed: u64) {
   var rng = random.new(seed)
+  for _ in 0..20 { try_random_faults(random_layout(edit rng), edit rng) }
+}
+
+test "they're the referee's with sections locked out, too" (seed: u64) {
+  var rng = random.new(seed)
   for _ in 0..20 {
-    layout = random_layout(edit rng)
-    controllers = devices(layout.feeders.map(_ => 1 + rng.below(4)))
-    switches = devices(layout.groups.map(_ => 1 + rng.below(4)))
-    silent = random_faults(edit rng, controllers.size)
-    dead = random_faults(edit rng, switches.size)
-    expect_as_refereed(Mill { layout, controllers, switches }, Faults { silent, dead })
+    try_random_faults(with_random_lockouts(random_layout(edit rng), edit rng), edit rng)
   }
 }
 

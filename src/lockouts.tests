@@ -1,7 +1,7 @@
 // Runs the real main with sections locked out, beside a simulated plant.
 import sim
 import server/scenarios { CommandResult, run_command }
-import ./plant { FakePlant, Plant, group, mill_file, section, with_mill }
+import ./plant { FakePlant, Plant, Reaction, group, mill_file, section, with_mill }
 
 with scenarios, Plant = FakePlant.new()
 
@@ -181,5 +181,29 @@ test "a wrong lockout is refused before any order" {
     run = run_command("{options} mill.json")
     expect run.exit_code == 2 and run.stdout == "" and run.stderr.contains(message)
     expect Plant.transcript().is_empty()
+  })
+}
+
+test "whatever fails, a locked-out press gets no order, and the dryer waits for both wires" {
+  with_machine([], () => {
+    Plant.script("STOP top wire", List.filled(each(0, 2), Reaction.ignore))
+    run = simulate(() => run_command("--locked-out press mill.json"))
+    history = Plant.history()
+    expect not history.has("STOP press")
+    if history.find("STOP dryer") is some(at) {
+      before = history[..at]
+      expect before.has("ISOLATED wet end") or before.has("STOPPED top wire")
+      expect before.has("STOPPED bottom wire") or before.any(line => line.starts_with("ISOLATED"))
+    }
+
+    if run.exit_code == 0 {
+      expect history.has("STOPPED dryer") and history.has("STOPPED reel")
+    }
+
+    for line in run.stdout.lines() {
+      if line.contains("locked out") or line.contains("press: ") {
+        expect line.ends_with("press: locked out")
+      }
+    }
   })
 }

@@ -7,7 +7,7 @@ import time
 import server/scenarios { CommandResult, run_command, start_command, wait, write_file }
 import ./layout { Layout }
 import ./plant { FakePlant, Plant, Reaction, group, mill_file, section, with_mill_on }
-import ./referee { Referee, random_layout }
+import ./referee { Referee, random_layout, with_random_lockouts }
 import ./sequencer { Order }
 
 with scenarios, Plant = FakePlant.new()
@@ -46,13 +46,20 @@ fn random_stand_ins(edit rng: random.Rng, count: Int, first_port: Int) -> List<S
   stand_ins
 }
 
-fn random_story(edit rng: random.Rng) -> Story {
+fn random_story(edit rng: random.Rng, has_lockouts: Bool) -> Story {
   drawn = random_layout(edit rng)
-  layout = Layout(drawn.feeders, drawn.groups.filter(members => not members.is_empty()))
+  var layout = Layout(drawn.feeders, drawn.groups.filter(members => not members.is_empty()))
+  if has_lockouts { layout = with_random_lockouts(layout, edit rng) }
   controllers = random_stand_ins(edit rng, layout.feeders.size, 7100)
   switches = random_stand_ins(edit rng, layout.groups.size, 7200)
   last_second = if rng.below(3) == 0 { rng.below(500) } else { longest_run }
   Story { layout, controllers, switches, last_second }
+}
+
+// What every command line for this story ends with.
+fn Story.arguments(self, file_name: Str) -> Text {
+  options = @layout.locked_out.map(number => "--locked-out '{@controllers[number].name}' ")
+  "{options.join("")}{file_name}"
 }
 
 fn Story.shuffled_names(self, sections: [Size], edit rng: random.Rng) -> List<Str> {
@@ -164,7 +171,7 @@ fn script(word: Str, devices: [StandIn]) {
 fn Story.run(self) -> CommandResult {
   script("STOP", @controllers)
   script("ISOLATE", @switches)
-  process = start_command("mill.json")
+  process = start_command(@arguments("mill.json"))
   if process.wait_for_exit(Duration.from_seconds(@last_second) + 500ms) is none {
     process.signal(:int)
   }
@@ -183,7 +190,7 @@ fn Story.expect_as_forecast(self, forecast: Forecast) {
   expect run.stdout.contains(" ALARM: ") == (run.exit_code == 1)
 
   // The report has a line for each section, upstream first, and then the verdict.
-  (_, some(ending)) = run.stdout.cut_text("\n\n") else panic("there's a report")
+  (log, some(ending)) = run.stdout.cut_text("\n\n") else panic("there's a report")
   lines = ending.lines()
   expect lines.size == forecast.report.size + 1
   for number, line in forecast.report {
@@ -191,12 +198,25 @@ fn Story.expect_as_forecast(self, forecast: Forecast) {
     above = lines[..lines.find(line) else 0]
     expect @layout.feeders[number].all(feeder => above.has(forecast.report[feeder]))
   }
+
+  // The log begins with the lockouts, in the report's order, and has them nowhere else.
+  lockouts = lines.filter(line => line.ends_with(": locked out"))
+  for at, line in lockouts { expect log.lines()[at].ends_with(" section {line}") }
+  expect log.count("locked out") == lockouts.size
 }
 
 test "each order reaches its own device at the right time, and the report is true" (seed: u64) {
+  try_a_run(seed, has_lockouts: false)
+}
+
+test "with lockouts, the orders and the report are right however a run ends" (seed: u64) {
+  try_a_run(seed, has_lockouts: true)
+}
+
+fn try_a_run(seed: u64, has_lockouts: Bool) {
   var rng = random.new(seed)
   loop {
-    story = random_story(edit rng)
+    story = random_story(edit rng, has_lockouts)
     forecast = story.forecast() else continue
     ports = (story.controllers + story.switches).map(device => device.port)
     with_mill_on(ports, story.file(edit rng), () => {
@@ -259,7 +279,7 @@ fn length_of(log: Str) -> Int {
 }
 
 fn Story.expect_as_drilled(self, options: Str) {
-  drill = run_command("--drill {options} paper.json")
+  drill = run_command("--drill {options} {@arguments("paper.json")}")
   expect Plant.transcript().is_empty()
   real = @run()
   (orders, some(ending)) = drill.stdout.cut_text("\n\n") else panic("the drill has a report")
@@ -274,10 +294,19 @@ fn Story.expect_as_drilled(self, options: Str) {
 }
 
 test "a drill has the orders, states and end of a real run with the same timings" (seed: u64) {
+  try_a_drill(seed, has_lockouts: false)
+}
+
+test "with lockouts, a drill is still the same as a real run" (seed: u64) {
+  try_a_drill(seed, has_lockouts: true)
+}
+
+fn try_a_drill(seed: u64, has_lockouts: Bool) {
   var rng = random.new(seed)
   loop {
-    drawn = random_story(edit rng)
+    drawn = random_story(edit rng, has_lockouts)
     silent = random_numbers(edit rng, drawn.controllers.size)
+      .filter(number => not drawn.layout.locked_out.has(number))
     dead = random_numbers(edit rng, drawn.switches.size)
     story = drawn.with_faults(silent, dead, edit rng)
     if story.forecast() is none { continue }  // It has a race. drill.tests has those.
@@ -296,17 +325,27 @@ test "a drill has the orders, states and end of a real run with the same timings
 }
 
 test "whatever its timings, a real run ends safe just if the check found a group" (seed: u64) {
+  try_a_check(seed, has_lockouts: false)
+}
+
+test "with lockouts, a check still foretells how a real run ends" (seed: u64) {
+  try_a_check(seed, has_lockouts: true)
+}
+
+fn try_a_check(seed: u64, has_lockouts: Bool) {
   var rng = random.new(seed)
-  drawn = random_story(edit rng)
+  drawn = random_story(edit rng, has_lockouts)
   silent = Size(rng.below(drawn.controllers.size))
   story = drawn.with_faults([silent], [], edit rng)
   story.stage(story.file(edit rng), () => {
     name = story.controllers[silent].name
-    (_, some(finding)) = run_command("--check mill.json").stdout.cut_text("\n{name}: ")
-      else panic("each section has a line")
+    check = run_command("--check {story.arguments("mill.json")}")
+    (_, some(finding)) = check.stdout.cut_text("\n{name}: ") else panic("each section has a line")
     expect Plant.transcript().is_empty()
     real = story.run()
-    if finding.starts_with("cuts ") {
+    if story.layout.locked_out.has(silent) {
+      expect real.exit_code == 0 and finding.starts_with("locked out\n")
+    } else if finding.starts_with("cuts ") {
       expect real.exit_code == 0
     } else {
       left_running = 1 + real.stdout.count(": not told to stop\n")

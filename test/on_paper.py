@@ -75,6 +75,16 @@ def drills_hundreds_of_dead_switches():
     ]
 
 
+def checks_a_long_chain_with_every_other_section_locked_out():
+    # Each group wraps around a locked-out section.
+    write_mill(chain(200), [[f"s{n}", f"s{n + 2}"] for n in range(0, 198, 2)])
+    lines = run(["--check", *(f"--locked-out=s{n}" for n in range(1, 200, 2))], 4)
+    assert lines[1] == "no fault: 100000 ms"
+    assert lines[2] == "s0: cuts g0, 100500 ms; no backup"
+    assert lines[3:-1:2] == [f"s{n}: locked out" for n in range(1, 200, 2)]
+    assert lines[-1] == "CHECK: 0 of 200 sections have no group"
+
+
 def gives_no_result_if_the_output_is_lost():
     write_mill(chain(2), [["s0", "s1"]])
     read_end, write_end = os.pipe()
@@ -88,4 +98,5 @@ def gives_no_result_if_the_output_is_lost():
 checks_a_long_chain()
 checks_a_long_chain_whose_groups_wrap_around_its_last_section_but_one()
 drills_hundreds_of_dead_switches()
+checks_a_long_chain_with_every_other_section_locked_out()
 gives_no_result_if_the_output_is_lost()

@@ -40,7 +40,7 @@ class Plant:
             writer.write(f"{'STOPPED' if word == 'STOP' else 'ISOLATED'} {name}\r\n".encode())
         writer.close()
 
-    async def start(self, stdout=PIPE, **options):
+    async def start(self, stdout=PIPE, arguments=(), **options):
         self.server = await asyncio.start_server(self.answer, "127.0.0.1", 0, backlog=4096)
         address = f"127.0.0.1:{self.server.sockets[0].getsockname()[1]}"
         sections = [
@@ -56,7 +56,7 @@ class Plant:
         with open("mill.json", "w") as file:
             json.dump(dict(sections=sections, groups=groups), file)
         self.process = await asyncio.create_subprocess_exec(
-            os.environ["PROGRAM"], "mill.json", stdout=stdout, stderr=PIPE, **options)
+            os.environ["PROGRAM"], *arguments, "mill.json", stdout=stdout, stderr=PIPE, **options)
 
     async def wait_for_orders(self, count):
         while len(self.orders) < count:
@@ -158,6 +158,19 @@ async def tries_group_after_group():
     assert len(plant.halted) == 3000
 
 
+async def stops_a_very_large_machine_around_its_locked_out_middle():
+    # 1,000 wires feed 1,000 reels through a chain of 1,000 sections, all of which are locked out.
+    wires, reels = ([f"{kind}{n}" for n in range(1000)] for kind in ["wire", "reel"])
+    plant = Plant({**{name: [] for name in wires}, **chain(1000), "s0": wires,
+                   **{name: ["s999"] for name in reels}})
+    plant.halted |= set(chain(1000))
+    await plant.start(arguments=[f"--locked-out={name}" for name in chain(1000)])
+    out, _ = await plant.finish(0)
+    assert sorted(plant.orders[:1000]) == sorted(f"STOP {name}" for name in wires)
+    assert sorted(plant.orders[1000:]) == sorted(f"STOP {name}" for name in reels)
+    assert out.count(": locked out\n") == 2 * 1000
+
+
 def cpu_seconds_of_finished_runs():
     usage = resource.getrusage(resource.RUSAGE_CHILDREN)
     return usage.ru_utime + usage.ru_stime
@@ -215,6 +228,7 @@ for check in [
     isolates_when_silent_sections_have_used_up_its_files,
     stops_a_very_large_machine,
     tries_group_after_group,
+    stops_a_very_large_machine_around_its_locked_out_middle,
     keeps_pace_while_a_large_group_waits,
     keeps_pace_when_the_switch_of_every_line_fails,
     keeps_pace_however_the_sections_are_grouped,

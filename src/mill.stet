@@ -127,6 +127,10 @@ spec fn are_numbers_of(sections: [Size], names: [Name], numbers: Map<Text, Size>
 
 // Reads the file that the command line names, and locks out the sections that it names.
 pub fn load() -> Mill {
+  claim before check(_, names) {
+    any cli.given<Options> returned given { identical(given.locked_out, names) }
+  }
+
   settings.load(() => {
     options = cli.given<Options>()
     check(settings.read_json<MillFile>(options.mill.path()), options.locked_out)
@@ -221,6 +225,18 @@ fn members_of(group: GroupEntry, numbers: Map<Text, Size>) -> List<Size> {
 }
 
 fn lockouts_of(names: [cli.AnyText], numbers: Map<Text, Size>) -> Set<Size> {
+  claim if succeeds {
+    every name in names {
+      numbers.get(name.text()) is some(number) and result.has(number)
+    }
+  }
+
+  claim if succeeds {
+    every number in result {
+      any name in names { numbers.get(name.text()) == number }
+    }
+  }
+
   var found = Set<Size>()
   for name in names {
     number = numbers.get(name.text())

@@ -443,7 +443,14 @@ pub fn Sequencer.confirm(edit self, order: Order) -> Bool {
     :stop(section, _) => @sections[section] = :stopped
     :isolate(group) => {
       @switches[group] = :confirmed
-      for member in @layout.groups[group] {
+      for done, member in @layout.groups[group] {
+        // Saying which members are done saves the prover a long search.
+        invariant every section in 0..@sections.size {
+          is_cut =
+            @layout.groups[group][..done].has(section) and not @layout.locked_out.has(section)
+          @sections[section] == if is_cut { :isolated(group) } else { (old @sections)[section] }
+        }
+
         if @sections[member] is not :locked_out { @sections[member] = :isolated(group) }
       }
     }

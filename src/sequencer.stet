@@ -421,13 +421,8 @@ pub fn Sequencer.confirm(edit self, order: Order) -> Bool {
     every section in 0..@sections.size {
       @sections[section] == match order {
         :stop(told, _) if told == section => :stopped
-        :isolate(group) if @layout.groups[group].has(section) => if @layout.locked_out.has(
-          section
-        ) {
-          :locked_out
-        } else {
-          :isolated(group)
-        }
+        :isolate(_) if @layout.locked_out.has(section) => :locked_out
+        :isolate(group) if @layout.groups[group].has(section) => :isolated(group)
         else => (old @sections)[section]
       }
     }

@@ -60,6 +60,9 @@
 - If hundreds of silent sections each wait on the last one's group, deciding takes longer: about 30 ms
   a step for 1,500 of them, during which no order goes out. It's up to about as long if 3,000 are
   waiting, and each has a group of its own, whether or not that has failed.
+- If thousands of sections feed thousands of others through a locked-out one, time and memory grow with
+  the number of such pairs. A drill with 1,500 on each side takes under a second and 40 MB, and one with
+  5,000 about 3 seconds and 400 MB.
 - Each open connection takes one of the process's open files. An order that finds none free is a miss.
 - A reply counts when it's read. If the command is suspended past a timeout while many replies
   arrive, some of those count as misses.

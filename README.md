@@ -31,6 +31,24 @@ in a line, that may be a device's own words.) Then comes a report, whose last li
 | 5 | A drill would end in an alarm, or a check found a section with no group |
 | 74 | A drill's or a check's output couldn't all be written |
 
+## Running with a section locked out
+`--locked-out SECTION` says that a section is out of service, with its power padlocked off. It can be
+repeated, and works in a real run, a drill or a check.
+
+    tmp/main --locked-out "top wire" demo/mill.json
+
+**The lockout is taken on trust.** webstop never contacts that section, and can't tell whether its power
+is really off. If it's still running, it's left running, and the verdict can still be SAFE.
+
+- The section gets no order, and no power is cut on its account. Its line is always `NAME: locked out`,
+  even if a group that holds it is isolated. A real run also logs that before its first order.
+- Nothing waits for it, but **what's upstream of it still counts.** With the press locked out, the dryer
+  waits for both wires. So does a group that holds the press or the dryer, unless it holds the wires too.
+- It counts toward a group's size, and toward the total in a check's last line. It's never counted as
+  left running, or as having no group.
+- A name that isn't a section, a section that's also `--silent`, and locking out every section are each
+  refused with exit code 2.
+
 ## Trying a file without stopping the machine
 `--drill` plays one shutdown on paper, by the real rules, and without waiting. `--silent SECTION` makes
 that controller never answer, and `--dead GROUP` that switch. Both can be repeated. Every other device
@@ -76,9 +94,9 @@ group, it counts the sections that are left running, including the silent one.
 - A section has a `name`, the sections that it's directly `fed_by`, the HOST:PORT of its `controller`,
   and `timeout_ms`, which is how long each of its two orders has.
 - A group has a `name`, its `sections`, the HOST:PORT of its `switch`, and `timeout_ms`. It qualifies
-  for isolation once all that feeds it from outside is stopped or isolated, unless it has failed, which
-  means that its switch's timeout has run out. The smallest has the fewest sections, and a tie goes to
-  the one that's listed first.
+  for isolation once all that feeds it from outside is stopped, isolated or locked out, unless it has
+  failed, which means that its switch's timeout has run out. The smallest has the fewest sections, and a
+  tie goes to the one that's listed first.
 
 ## Messages
 Each order opens a TCP connection and sends one line. The device answers with one line on that
@@ -97,12 +115,16 @@ Nothing is authenticated, so this is for a trusted control network.
 ## What's proved
 **The mill's file** (src/mill.stet). If it's accepted, the machine that's sequenced has exactly its
 sections and groups, each with its own name, feeders or members, address and timeout. This starts from
-the parsed JSON, and doesn't say which files are accepted.
+the parsed JSON, and doesn't say which files are accepted. Its locked-out sections are exactly those
+that the parser finds named by `--locked-out`.
 
 **The decisions** (src/sequencer.stet, src/outlook.stet), on any machine and for any sequence of replies
 and timeouts:
 - A section is told to stop only when everything upstream, however far, is confirmed stopped or
-  isolated. Only a reply confirms a section, and only the sections that it speaks for.
+  isolated, or is locked out. That includes what's upstream of a locked-out section. Only a reply
+  confirms a section, and only the sections that it speaks for.
+- A locked-out section gets no stop order, and no group is ordered for it. It's never among what a
+  section or a group waits for. It stays locked out whatever happens, and no other section becomes so.
 - A section's first timeout makes one retry due, and there is never a third order.
 - A group is isolated only for a section that timed out twice. Whether it's that section's first or a
   later one, it's the smallest that holds the section and qualifies at that moment.
@@ -112,11 +134,12 @@ and timeouts:
   choose again.
 - There's an alarm exactly when an isolation has timed out or a silent section has been given up on,
   and it's never lifted. No group qualifies for such a section, then or at any later time.
-- The verdict is safe only if every section is stopped or isolated, and there has been no alarm.
+- The verdict is safe only if every section is stopped, isolated or locked out, and there has been no
+  alarm.
 
 **The loop and the messages** (src/shutdown.stet, src/devices.stet, src/main.stet):
 - Each order that's decided on is queued, and no other is. The loop never waits while one is due, even
-  after an alarm.
+  after an alarm. No stop order is queued for a locked-out section.
 - The loop never waits, or ends by itself, while a silent section has no isolation under way and a
   group that holds it qualifies.
 - An order that's taken from the queue is written at most once, as the right line, and only its own
@@ -134,8 +157,8 @@ and timeouts:
   refuses, starts no real run. Nothing but a real run uses the network, or works out the report's verdict.
 - A drill or a check never exits with 0 or 1. It exits with 4 or 5 only once all its text is written.
 - A drill uses the real sequencer, so all that's proved of the decisions holds in it.
-- If the check finds a group for a section, a real run in which no other section goes silent and no
-  switch fails ends safe, whatever its timings, unless it's interrupted.
+- If the check finds a group for a section, a real run with the same lockouts, in which no other section
+  goes silent and no switch fails, ends safe, whatever its timings, unless it's interrupted.
 
 These proofs stop at Stet's library. They don't show that a queue hands over each item once, that a
 sleep lasts its time, or that a signal cancels the tasks. Nor do they cover the one-line functions in
@@ -152,20 +175,23 @@ group. Both are checked once, before any order is sent.
 - That an order's timer runs for the right time, and that every run ends.
 - That a connection closes just when its reply stops counting, and before the next order needs the room.
 - That an order which is queued or still connecting when a signal comes is never sent.
-- Parsing and refusing the mill's file, the log, and each section's line in the report.
+- Parsing and refusing the mill's file, the log, and each section's line in the report. (It's proved
+  that just the locked-out sections' states are worded `locked out` there, but not how a line is put
+  together.)
+- Refusing a wrong lockout, and logging the others.
 
 For all but the first, the whole command runs against a simulated plant. That includes lost replies,
-dead switches and races, and random mills in which each device has its own port and timeout. The built
-program is also run on real sockets: with 3,000 sections, with many of them waiting for large groups,
-with hundreds of dead switches, with few open files allowed, with signals, and with a reader that stalls
-or leaves.
+dead switches and races, and random mills in which each device has its own port and timeout, with and
+without lockouts. The built program is also run on real sockets: with 3,000 sections, with many of them
+waiting for large groups or locked out, with hundreds of dead switches, with few open files allowed, with
+signals, and with a reader that stalls or leaves.
 
 Of drills and checks, these are only tested:
 - That a drill has the orders, times and states of a real run with the same timings. On random mills,
   it's compared with the whole command against the simulated plant. Where things happen at the same
   instant, which is a race in a real run, it's compared with the referee.
 - That the check says "no group" only if a real run would end in an alarm, and which groups it names.
-- Their wording, their choice between exit codes 4 and 5, and their refusals. That includes `--help`
+- Their wording and counts, their choice between exit codes 4 and 5, and their refusals. That includes `--help`
   beside one of their options, which would otherwise exit with 0.
 
 The built program also checks chains of 200 sections with 200 groups, and drills one of 3,000.

@@ -38,7 +38,7 @@ repeated, and works in a real run, a drill or a check.
     tmp/main --locked-out "top wire" demo/mill.json
 
 **The lockout is taken on trust.** webstop never contacts that section, and can't tell whether its power
-is really off. If it's still running, it's left running, and the verdict can still be SAFE.
+is really off. If it isn't, the section may be left running, and the verdict can still be SAFE.
 
 - The section gets no order, and no power is cut on its account. Its line is always `NAME: locked out`,
   even if a group that holds it is isolated. A real run also logs that before its first order.

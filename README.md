@@ -94,9 +94,10 @@ group, it counts the sections that are left running, including the silent one.
 - A section has a `name`, the sections that it's directly `fed_by`, the HOST:PORT of its `controller`,
   and `timeout_ms`, which is how long each of its two orders has.
 - A group has a `name`, its `sections`, the HOST:PORT of its `switch`, and `timeout_ms`. It qualifies
-  for isolation once all that feeds it from outside is stopped, isolated or locked out, unless it has
-  failed, which means that its switch's timeout has run out. The smallest has the fewest sections, and a
-  tie goes to the one that's listed first.
+  for isolation once each section that feeds it from outside, directly or through locked-out sections,
+  is stopped, isolated or locked out. It no longer qualifies once it has failed, which means that its
+  switch's timeout has run out. The smallest has the fewest sections, and a tie goes to the one that's
+  listed first.
 
 ## Messages
 Each order opens a TCP connection and sends one line. The device answers with one line on that
@@ -113,19 +114,20 @@ accept two at once. webstop hangs up, with a TCP reset, as soon as a reply could
 Nothing is authenticated, so this is for a trusted control network.
 
 ## What's proved
-**The mill's file** (src/mill.stet). If it's accepted, the machine that's sequenced has exactly its
-sections and groups, each with its own name, feeders or members, address and timeout. This starts from
-the parsed JSON, and doesn't say which files are accepted. Its locked-out sections are exactly those
-that the parser finds named by `--locked-out`.
+**The mill's file** (src/mill.stet):
+- If the file is accepted, webstop works on exactly its sections and groups, each with its own name,
+  feeders or members, address and timeout.
+- A section is locked out if `--locked-out` names it, and never otherwise.
 
 **The decisions** (src/sequencer.stet, src/outlook.stet), on any machine and for any sequence of replies
 and timeouts:
 - A section is told to stop only when everything upstream, however far, is confirmed stopped or
   isolated, or is locked out. That includes what's upstream of a locked-out section. Only a reply
   confirms a section, and only the sections that it speaks for.
-- A locked-out section gets no stop order, and no group is ordered for it. It's never among what a
-  section or a group waits for. It stays locked out whatever happens, and no other section becomes so.
-- A section's first timeout makes one retry due, and there is never a third order.
+- A locked-out section gets no stop order, and no group is ordered for it. Nothing waits for it, though
+  sections and groups still wait for what feeds it. It stays locked out however the run ends.
+- A section that misses its first order gets one retry, unless it's confirmed before that goes out.
+  There is never a third order.
 - A group is isolated only for a section that timed out twice. Whether it's that section's first or a
   later one, it's the smallest that holds the section and qualifies at that moment.
 - After the second timeout, that section's reply changes nothing.
@@ -137,32 +139,36 @@ and timeouts:
 - The verdict is safe only if every section is stopped, isolated or locked out, and there has been no
   alarm.
 
-**The loop and the messages** (src/shutdown.stet, src/devices.stet, src/main.stet):
-- Each order that's decided on is queued, and no other is. The loop never waits while one is due, even
-  after an alarm. No stop order is queued for a locked-out section.
-- The loop never waits, or ends by itself, while a silent section has no isolation under way and a
-  group that holds it qualifies.
-- An order that's taken from the queue is written at most once, as the right line, and only its own
-  device's address is dialed. Nothing else uses the network.
-- It counts as confirmed only if the exact reply was read after it was sent, and as missed only once a
-  wait for that device's timeout has ended. Every such reply and timeout is queued, and all that the
-  loop takes from that queue reaches the decisions, even at an interruption.
-- The loop never hangs up on an order whose reply or timeout would still count.
-- The loop looks for an interruption after each wait, and queues no order once it has seen one.
-- The shutdown runs once. If it ends without an interruption, it ends safe or in an alarm. The exit code
-  and the report's last line are its verdict.
+**A real run** (src/shutdown.stet, src/devices.stet, src/main.stet):
+- Every order that the decisions call for is queued for sending before webstop waits for any reply,
+  even after an alarm. No other order is queued.
+- A silent section isn't left without an isolation under way while a group that holds it qualifies,
+  unless the run is interrupted.
+- A queued order is sent at most once, as the right line, and only to its own device's address. Nothing
+  else uses the network.
+- An order is confirmed only by the exact reply, read after it was sent. It's missed only once its
+  device's timeout has ended. Each such reply and timeout is passed to the decisions through a queue,
+  and those still in it at an interruption count too.
+- webstop never decides to hang up on an order whose reply or timeout would still count.
+- It looks for an interruption after each wait, and queues no order once it has seen one.
+- The command runs at most one shutdown. If that ends without an interruption, it ends safe or in an
+  alarm. The exit code is its verdict.
 
 **Drills and checks** (src/main.stet, src/trial.stet, src/check.stet, src/cover.stet):
-- A command line in which the parser finds `--drill`, `--check`, `--silent` or `--dead`, or which it
-  refuses, starts no real run. Nothing but a real run uses the network, or works out the report's verdict.
+- A command line that's refused, or has the option `--drill`, `--check`, `--silent` or `--dead`, starts
+  no real run, and so contacts no device.
 - A drill or a check never exits with 0 or 1. It exits with 4 or 5 only once all its text is written.
-- A drill uses the real sequencer, so all that's proved of the decisions holds in it.
-- If the check finds a group for a section, a real run with the same lockouts, in which no other section
-  goes silent and no switch fails, ends safe, whatever its timings, unless it's interrupted.
+- A drill makes its decisions with the same code as a real run, so all that's proved of those holds in it.
+- If the check finds a group for a section, a real run with the same lockouts ends safe whatever its
+  timings, so long as no other section goes silent, no switch fails and it isn't interrupted.
 
-These proofs stop at Stet's library. They don't show that a queue hands over each item once, that a
-sleep lasts its time, or that a signal cancels the tasks. Nor do they cover the one-line functions in
-src/shutdown.stet that call those, or src/calls.stet, which does the hanging up.
+**Where the proofs stop:**
+- **What's printed is only tested.** That includes the log's alarms, each section's line, and that the
+  report is printed and words its verdict rightly. For a proved verdict, go by a real run's exit code.
+- They start from the file and the command line as parsed, and don't say which of those are accepted.
+- They don't show that a queue hands over each item once, that a timer lasts its time, or that a signal
+  is noticed. Those jobs are done by Stet's library, through a few short functions in src/shutdown.stet.
+  Nor do they cover the hanging up itself (src/calls.stet), or rule out a crash.
 
 ## What's checked at run time
 That each section is numbered after all that feeds it, and that there's a device for each section and
@@ -175,10 +181,8 @@ group. Both are checked once, before any order is sent.
 - That an order's timer runs for the right time, and that every run ends.
 - That a connection closes just when its reply stops counting, and before the next order needs the room.
 - That an order which is queued or still connecting when a signal comes is never sent.
-- Parsing and refusing the mill's file, the log, and each section's line in the report. (It's proved
-  that just the locked-out sections' states are worded `locked out` there, but not how a line is put
-  together.)
-- Refusing a wrong lockout, and logging the others.
+- Reading the mill's file, and refusing a wrong file or lockout.
+- The log and the report.
 
 For all but the first, the whole command runs against a simulated plant. That includes lost replies,
 dead switches and races, and random mills in which each device has its own port and timeout, with and

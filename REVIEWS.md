@@ -39,3 +39,55 @@ These the owner has already asked for or accepted, and they behave as described:
 - A suspended run counts timely replies as misses. That was 336 of 400, and during a retry it cut the
   whole machine. With 60 sections, none was missed.
 - A stalled standard error held up an independent order for about 200 ms.
+
+## 2027-01-06, at 55f5beb
+**One minor bug.** I looked where the review above didn't, and tried these on the built program:
+- Output to a terminal that's unread, paused by Ctrl-S or hung up, to a stalled socket or non-blocking
+  pipe, and to a file that reaches its size limit. Stet's own warning, with standard error's pipe closed.
+- IPv6 addresses, host names and malformed addresses, and up to 6,000 devices with an address each.
+- 5,000 orders at once, 3,000 with timeouts of 50 ms, and healthy lines beside very slow decisions.
+  The command's own work never made a healthy section miss.
+- Replies after 1, 2 and 5 minutes, and one after 10 minutes on the first connection, during the retry.
+- The mill's file from a pipe, with a byte-order mark, in UTF-16, with odd numbers, with a misspelled
+  `fed_by` under STET_UNKNOWN_KEYS=warn, and with a name of 100,000 letters.
+- Misspelled, shortened and negated options, none of which started a real run.
+- Signals before the first order.
+
+### Bug: a signal while the file is loading ends a real run with no report
+Input: a chain of 3,000 sections with a group each, in which every device has its own address. No
+device has to be listening.
+
+    python3 -c 'import json
+    at = lambda net, i: f"127.{net}.{i // 250}.{i % 250 + 1}:7400"
+    print(json.dumps(dict(
+      sections=[dict(name=f"s{i}", fed_by=[f"s{i-1}"] if i else [], controller=at(1, i),
+        timeout_ms=5000) for i in range(3000)],
+      groups=[dict(name=f"g{i}", sections=[f"s{i}"], switch=at(2, i), timeout_ms=5000)
+        for i in range(3000)])))' > mill.json
+    timeout --preserve-status 2 tmp/main mill.json; echo $?
+
+- **The right answer** is a line for each section, the INTERRUPTED verdict and exit code 3. SPEC.md says
+  "When interrupted, it exits cleanly with each section's last known state". Rule 9 in NOTES.md and the
+  exit codes in README.md make no exception for the start of a run.
+- **What it did:** it printed nothing on either output, and the signal killed it (143). SIGINT and SIGHUP
+  did the same (130 and 129). With the signal at 6 seconds, or one address for all, the answer is right.
+- **The harm is small.** No order had been sent, though nothing tells the crew so. A small machine loads
+  in milliseconds, unless its file comes from a slow pipe, where I saw the same. I also saw it with 1,000
+  sections and a signal at 0.1 seconds.
+
+### For the owner to decide
+I saw each of these happen. README.md names the rules behind the last three, but nothing names the first.
+
+1. **With an address for each device, a large machine's first order is late.** With a group for each
+   section, it went out after 0.03 seconds for 200 sections, 0.3 for 1,000 and nearly 4 for 3,000. That
+   last takes 0.02 seconds if they all share one address, as they do in test/real_plant.py.
+2. **Losing the terminal abandons the shutdown.** When it hung up, as it would if an SSH session dropped,
+   a chain of five ended with exit code 3 and three sections never told to stop.
+3. **A device that serves one connection at a time can get healthy sections cut.** With `a` and `b` behind
+   one such gateway, and only `a` silent, the groups of both were cut. A lone controller that held the
+   first connection, and would have answered the retry, had its group cut too.
+4. **Any line before the reply loses it.** A controller sent `BUSY`, or a blank line, and then the right
+   reply 20 ms into a timeout of 200. Both orders counted as misses, and its group was cut.
+
+The owner has accepted that very long chains of silent sections are slow. With 3,000, and their groups
+listed last first, 100 independent lines beside them took 136 seconds, though each needs under one.

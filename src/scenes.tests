@@ -1,7 +1,7 @@
 // Runs the real main against a simulated plant.
 import sim
 import unix
-import server/scenarios { CommandResult, run_command, start_command, wait }
+import server/scenarios { CommandResult, HostProcess, run_command, start_command, wait }
 import ./plant {
   FakePlant, Plant, Reaction, group, mill_file, section, with_mill, with_small_gateway,
 }
@@ -198,6 +198,44 @@ test "the machine is stopped even if nobody reads the log" {
     expect process.stderr().contains("output was lost")
     expect process.stderr()
       .ends_with("dryer: stopped\nSAFE: every section is stopped or isolated\n")
+  })
+}
+
+// Each of five sections confirms in 200 ms, and the terminal is lost at 300 ms.
+fn with_lost_terminal(scene: fn(HostProcess)) {
+  sim.set_max_delay(0ms)
+  chain = [section("s0")] + List.filled_by(4, n => section("s{n + 1}", ["s{n}"]))
+  with_mill(mill_file(chain), () => {
+    for n in 0..5 { Plant.script("STOP s{n}", [:confirm_after(200ms)]) }
+    process = start_command("mill.json")
+    wait(300ms)
+    process.signal(:hup)
+    scene(process)
+  })
+}
+
+test "losing the terminal doesn't interrupt a run" {
+  with_lost_terminal(process => {
+    expect process.wait_for_exit(1m) == 0
+    expect Plant.transcript()
+      == ["0.0 STOP s0", "0.2 STOP s1", "0.4 STOP s2", "0.6 STOP s3", "0.8 STOP s4"]
+    expect process.stdout().ends_with("s4: stopped\nSAFE: every section is stopped or isolated\n")
+  })
+}
+
+test "a run that has lost its terminal can still be interrupted" {
+  with_lost_terminal(process => {
+    wait(200ms)
+    process.signal(each(:int, :term))
+    expect process.wait_for_exit(50ms) == 3
+    expect without_times(process.stdout()).ends_with("""
+      s0: stopped
+      s1: stopped
+      s2: told to stop, unconfirmed
+      s3: not told to stop
+      s4: not told to stop
+      INTERRUPTED: the machine is NOT confirmed safe
+      """)
   })
 }
 

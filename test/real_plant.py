@@ -1,12 +1,14 @@
 #!/usr/bin/env python3
 """Runs the built program against devices on real sockets: signals, pipes and a very large machine."""
 import asyncio
+import fcntl
 import json
 import os
 import random
 import re
 import resource
 import signal
+import termios
 from asyncio.subprocess import PIPE
 
 
@@ -40,7 +42,7 @@ class Plant:
             writer.write(f"{'STOPPED' if word == 'STOP' else 'ISOLATED'} {name}\r\n".encode())
         writer.close()
 
-    async def start(self, stdout=PIPE, arguments=(), **options):
+    async def start(self, stdout=PIPE, stderr=PIPE, arguments=(), **options):
         self.server = await asyncio.start_server(self.answer, "127.0.0.1", 0, backlog=4096)
         address = f"127.0.0.1:{self.server.sockets[0].getsockname()[1]}"
         sections = [
@@ -56,18 +58,18 @@ class Plant:
         with open("mill.json", "w") as file:
             json.dump(dict(sections=sections, groups=groups), file)
         self.process = await asyncio.create_subprocess_exec(
-            os.environ["PROGRAM"], *arguments, "mill.json", stdout=stdout, stderr=PIPE, **options)
+            os.environ["PROGRAM"], *arguments, "mill.json", stdout=stdout, stderr=stderr, **options)
 
     async def wait_for_orders(self, count):
         while len(self.orders) < count:
             await asyncio.sleep(0.01)
 
     async def finish(self, exit_code):
-        out, err = await self.process.communicate()
+        out, err = ((text or b"").decode() for text in await self.process.communicate())
         self.server.close()
         assert self.process.returncode == exit_code, (self.process.returncode, err[-500:])
         assert not self.out_of_turn, self.out_of_turn
-        return (out or b"").decode(), err.decode()
+        return out, err
 
 
 def chain(length):
@@ -90,6 +92,21 @@ async def reports_when_interrupted():
         out, _ = await plant.finish(3)
         assert out.endswith("s0: stopped\ns1: told to stop, unconfirmed\ns2: not told to stop\n"
                             "INTERRUPTED: the machine is NOT confirmed safe\n"), out
+
+
+async def outlasts_its_terminal():
+    plant = Plant(chain(5), ignored=["STOP s1"])
+    keyboard, terminal = os.openpty()
+    await plant.start(stdout=terminal, stderr=terminal, start_new_session=True,
+                      preexec_fn=lambda: fcntl.ioctl(1, termios.TIOCSCTTY, 0))
+    os.close(terminal)
+    await plant.wait_for_orders(2)
+    os.close(keyboard)
+    await asyncio.sleep(0.2)
+    plant.halted.add("s1")
+    plant.unanswered["STOP s1"].write(b"STOPPED s1\n")
+    await plant.finish(0)
+    assert plant.orders == [f"STOP {name}" for name in chain(5)]
 
 
 async def gives_no_order_while_the_report_waits_for_its_reader():
@@ -223,6 +240,7 @@ resource.setrlimit(resource.RLIMIT_NOFILE, (min(most_files, 4096), most_files))
 for check in [
     isolates_a_silent_section,
     reports_when_interrupted,
+    outlasts_its_terminal,
     gives_no_order_while_the_report_waits_for_its_reader,
     outlasts_a_reader_that_stalls_and_then_leaves,
     isolates_when_silent_sections_have_used_up_its_files,

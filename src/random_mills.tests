@@ -168,11 +168,23 @@ fn script(word: Str, devices: [StandIn]) {
   }
 }
 
-fn Story.run(self) -> CommandResult {
+// A mishap is no reason to end a run. They come in the order of their seconds.
+data Mishap { second: Int, closes_output: Bool }
+
+fn Story.run(self, mishaps: [Mishap] = []) -> CommandResult {
   script("STOP", @controllers)
   script("ISOLATE", @switches)
   process = start_command(@arguments("mill.json"))
-  if process.wait_for_exit(Duration.from_seconds(@last_second) + 500ms) is none {
+  var now = 0s
+  for mishap in mishaps {
+    then = Duration.from_seconds(mishap.second) + 250ms
+    wait(then - now)
+    now = then
+    if process.exit_code() is not none { break }
+    if mishap.closes_output { process.close_output() } else { process.signal(:hup) }
+  }
+
+  if process.wait_for_exit(Duration.from_seconds(@last_second) + 500ms - now) is none {
     process.signal(:int)
   }
 
@@ -222,6 +234,30 @@ fn try_a_run(seed: u64, has_lockouts: Bool) {
     with_mill_on(ports, story.file(edit rng), () => {
       sim.set_max_delay(0ms)
       story.expect_as_forecast(forecast)
+    })
+
+    return
+  }
+}
+
+test "losing the terminal or the output changes no order, and no verdict" (seed: u64) {
+  var rng = random.new(seed)
+  loop {
+    story = random_story(edit rng, has_lockouts: seed % 2 == 0)
+    forecast = story.forecast() else continue
+    mishaps = List.filled_by(1 + rng.below(4), _ => {
+      Mishap {
+        second: rng.below(min(story.last_second, 300) + 1),
+        closes_output: rng.below(2) == 0,
+      }
+    })
+
+    story.stage(story.file(edit rng), () => {
+      run = story.run(mishaps.sorted_by(mishap => mishap.second))
+      expect Plant.transcript() == forecast.transcript and run.exit_code == forecast.exit_code
+      expect [run.stdout, run.stderr].any(
+        output => forecast.report.all(line => output.lines().has(line))
+      )
     })
 
     return

@@ -33,6 +33,7 @@
     holds up a section, keeps a group from qualifying, or keeps a run from ending safe.
 14. A section is reported as locked out if `--locked-out` names it, however the run ends, and never
     otherwise.
+15. Losing the terminal or the output never stops a shutdown. It goes on to its verdict and exit code.
 
 ## Other rules
 - After an alarm, every section that can still be stopped in order is stopped.
@@ -84,6 +85,7 @@
 - `--help` is refused beside `--drill`, `--check`, `--silent` or `--dead`, since it exits with 0.
   Beside `--locked-out` alone, it prints the help, as it does beside a real run's file.
 - The word after `--silent`, `--dead` or `--locked-out` is the name, even if it starts with a dash.
-- A drill or a check prints nothing until it has finished, and a signal ends it at once.
+- A drill or a check prints nothing until it has finished, and SIGINT, SIGTERM or SIGHUP ends it
+  at once.
 - A check's time grows with the cube of the machine's size. A chain of 200 sections with a group each
   takes under a second, one of 1,000 about 7 seconds, and one of 3,000 about 3 minutes.

@@ -26,7 +26,7 @@ in a line, that may be a device's own words.) Then comes a report, whose last li
 | 0 | The machine is safe |
 | 1 | An alarm was raised, even if another group then did the job, or the run was interrupted |
 | 2 | The command line or the mill's file is wrong, and no order was sent |
-| 3 | SIGINT, SIGTERM or SIGHUP interrupted it before the machine was safe |
+| 3 | SIGINT or SIGTERM interrupted it before the machine was safe |
 | 4 | A drill would end safe, or a check found a group for every section |
 | 5 | A drill would end in an alarm, or a check found a section with no group |
 | 74 | A drill's or a check's output couldn't all be written |

@@ -85,8 +85,11 @@ fn main() -> u8 {
 
   if options.drill or options.check { return trial.run(machine, options) }
 
-  (exit_code, _) =
-    sockets.until_signal([:int, :term, :hup], report_grace, () => stop_machine(machine))
+  // A shutdown has to outlast its terminal.
+  (exit_code, _) = sockets.ignore_signals([:hup], () => {
+    sockets.until_signal([:int, :term], report_grace, () => stop_machine(machine))
+  })
+
   exit_code
 }
 

@@ -251,7 +251,7 @@ fn interrupt_after(delay: Duration, signal: unix.SignalKind = :int) -> CommandRe
 test "an interrupted run reports each section's last known state" {
   with_machine(() => {
     Plant.script("STOP top", [:confirm_after(600ms)])
-    run = interrupt_after(500ms, each(:int, :term, :hup))
+    run = interrupt_after(500ms, each(:int, :term))
     expect run.exit_code == 3 and run.stderr == ""
     expect Plant.transcript() == ["0.0 STOP bottom", "0.0 STOP top"]
     expect without_times(run.stdout).ends_with("""

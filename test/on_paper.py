@@ -5,8 +5,10 @@ import json
 import os
 import resource
 import select
+import signal
 import socket
 import subprocess
+import time
 
 listener = socket.create_server(("127.0.0.1", 0))
 address = f"127.0.0.1:{listener.getsockname()[1]}"
@@ -95,8 +97,26 @@ def gives_no_result_if_the_output_is_lost():
             run([option], 74, stdout=full_disk)
 
 
+def ends_at_any_signal():
+    # The file comes through a pipe, to show when it has been read. Its addresses take seconds more.
+    os.mkfifo("piped.json")
+    sections = [dict(name=f"s{n}", fed_by=[], controller=f"127.1.{n // 250}.{n % 250}:1", timeout_ms=1)
+                for n in range(10_000)]
+    for option in ["--drill", "--check"]:
+        for number in [signal.SIGINT, signal.SIGTERM, signal.SIGHUP]:
+            process = subprocess.Popen([os.environ["PROGRAM"], option, "piped.json"],
+                                       stdout=subprocess.PIPE, stderr=subprocess.PIPE,
+                                       preexec_fn=lambda: signal.signal(number, signal.SIG_DFL))
+            with open("piped.json", "w") as pipe:
+                json.dump(dict(sections=sections, groups=[]), pipe)
+            time.sleep(0.1)
+            process.send_signal(number)
+            assert process.communicate(timeout=3) == (b"", b"") and process.returncode == -number
+
+
 checks_a_long_chain()
 checks_a_long_chain_whose_groups_wrap_around_its_last_section_but_one()
 drills_hundreds_of_dead_switches()
 checks_a_long_chain_with_every_other_section_locked_out()
 gives_no_result_if_the_output_is_lost()
+ends_at_any_signal()

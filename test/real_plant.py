@@ -13,10 +13,13 @@ from asyncio.subprocess import PIPE
 
 
 class Plant:
-    """Confirms every order at once, apart from those in `ignored`, and those in `held`, which wait
-    until every ignored order has had its retry and timed out."""
+    """Confirms every order after `delay` seconds, apart from those in `ignored`, and those in `held`,
+    which wait until every ignored order has had its retry and timed out. An ignored order's timeout
+    is `timeout_ms`, and any other's is `healthy_ms`."""
 
-    def __init__(self, feeders, groups=None, ignored=(), timeout_ms=60_000, held=()):
+    def __init__(self, feeders, groups=None, ignored=(), timeout_ms=60_000, held=(), delay=0,
+                 healthy_ms=60_000, host="127.0.0.1"):
+        self.delay, self.healthy_ms, self.host = delay, healthy_ms, host
         self.feeders, self.groups = feeders, groups or {}
         self.ignored, self.timeout_ms, self.held = set(ignored), timeout_ms, held
         self.orders, self.halted, self.out_of_turn = [], set(), []
@@ -38,21 +41,23 @@ class Plant:
         else:
             if order in self.held:
                 await asyncio.sleep(3 * self.timeout_ms / 1000)
+            if self.delay:
+                await asyncio.sleep(self.delay)
             self.halted |= members
             writer.write(f"{'STOPPED' if word == 'STOP' else 'ISOLATED'} {name}\r\n".encode())
         writer.close()
 
     async def start(self, stdout=PIPE, stderr=PIPE, arguments=(), **options):
         self.server = await asyncio.start_server(self.answer, "127.0.0.1", 0, backlog=4096)
-        address = f"127.0.0.1:{self.server.sockets[0].getsockname()[1]}"
+        address = f"{self.host}:{self.server.sockets[0].getsockname()[1]}"
         sections = [
             dict(name=name, fed_by=fed_by, controller=address,
-                 timeout_ms=self.timeout_ms if f"STOP {name}" in self.ignored else 60_000)
+                 timeout_ms=self.timeout_ms if f"STOP {name}" in self.ignored else self.healthy_ms)
             for name, fed_by in self.feeders.items()
         ]
         groups = [
             dict(name=name, sections=members, switch=address,
-                 timeout_ms=self.timeout_ms if f"ISOLATE {name}" in self.ignored else 60_000)
+                 timeout_ms=self.timeout_ms if f"ISOLATE {name}" in self.ignored else self.healthy_ms)
             for name, members in self.groups.items()
         ]
         with open("mill.json", "w") as file:
@@ -74,6 +79,14 @@ class Plant:
 
 def chain(length):
     return {f"s{i}": [f"s{i - 1}"] if i else [] for i in range(length)}
+
+
+def independent(count):
+    return {f"s{i}": [] for i in range(count)}
+
+
+def allow_few_files():
+    resource.setrlimit(resource.RLIMIT_NOFILE, (64, 64))
 
 
 async def isolates_a_silent_section():
@@ -142,11 +155,34 @@ async def outlasts_a_reader_that_stalls_and_then_leaves():
 
 
 async def isolates_when_silent_sections_have_used_up_its_files():
-    feeders = {f"s{i}": [] for i in range(40)}
+    feeders = independent(40)
     plant = Plant(feeders, {"all": list(feeders)}, [f"STOP {name}" for name in feeders], 500)
-    await plant.start(preexec_fn=lambda: resource.setrlimit(resource.RLIMIT_NOFILE, (64, 64)))
+    await plant.start(preexec_fn=allow_few_files)
     await plant.finish(0)
     assert "ISOLATE all" in plant.orders
+
+
+async def stops_more_sections_than_it_has_files():
+    feeders = independent(150)
+    for host in ["127.0.0.1", "localhost"]:
+        plant = Plant(feeders, {"all": list(feeders)}, delay=0.1, healthy_ms=500, host=host)
+        await plant.start(preexec_fn=allow_few_files)
+        out, _ = await plant.finish(0)
+        assert set(plant.orders) == {f"STOP {name}" for name in feeders}, len(plant.orders)
+        assert out.split("\n\n")[1].count(": stopped\n") == 150
+
+
+async def sends_no_waiting_order_when_an_interruption_frees_files():
+    feeders = independent(150)
+    plant = Plant(feeders, {"all": list(feeders)}, [f"STOP {name}" for name in feeders])
+    await plant.start(preexec_fn=allow_few_files)
+    await plant.wait_for_orders(40)
+    await asyncio.sleep(0.25)
+    sent = list(plant.orders)
+    plant.process.send_signal(signal.SIGTERM)
+    await asyncio.sleep(0.25)
+    await plant.finish(3)
+    assert plant.orders == sent and len(sent) < 64
 
 
 async def stops_a_very_large_machine():
@@ -168,7 +204,7 @@ async def tries_group_after_group():
     groups = {f"g{n}": list(feeders)[:10 * n] for n in range(300, 0, -1)}
     dead = [f"ISOLATE g{n}" for n in range(1, 300)]
     plant = Plant(feeders, groups, ["STOP s0"] + dead, 10)
-    await plant.start(preexec_fn=lambda: resource.setrlimit(resource.RLIMIT_NOFILE, (64, 64)))
+    await plant.start(preexec_fn=allow_few_files)
     out, _ = await plant.finish(1)
     assert re.findall(r"group (g\d+): told to isolate", out) == list(reversed(groups))
     assert out.count(" ALARM: ") == 299 and out.count(": isolated by g300\n") == 3000
@@ -244,6 +280,8 @@ for check in [
     gives_no_order_while_the_report_waits_for_its_reader,
     outlasts_a_reader_that_stalls_and_then_leaves,
     isolates_when_silent_sections_have_used_up_its_files,
+    stops_more_sections_than_it_has_files,
+    sends_no_waiting_order_when_an_interruption_frees_files,
     stops_a_very_large_machine,
     tries_group_after_group,
     stops_a_very_large_machine_around_its_locked_out_middle,

@@ -155,16 +155,27 @@ pub fn with_mill(file: Str, scene: fn()) { with_mill_on([shared_port], file, sce
 
 // One gateway speaks for every device. It serves two connections at once, and any others wait.
 pub fn with_small_gateway(file: Str, scene: fn()) {
-  with_plant([shared_port], max_connections: 2, file, scene)
+  with_plant(main.main, [shared_port], max_connections: 2, file, scene)
 }
 
 pub fn with_mill_on(ports: [net.Port], file: Str, scene: fn()) {
-  with_plant(ports, max_connections: tasks.unlimited, file, scene)
+  with_plant(main.main, ports, max_connections: tasks.unlimited, file, scene)
 }
 
-fn with_plant(ports: [net.Port], max_connections: Int, file: Str, scene: fn()) {
+// `command` calls the real main, with some of its ports wrapped.
+pub fn with_wrapped_main(command: concurrent fn() -> u8, file: Str, scene: fn()) {
+  with_plant(command, [shared_port], max_connections: tasks.unlimited, file, scene)
+}
+
+fn with_plant(
+  command: concurrent fn() -> u8,
+  ports: [net.Port],
+  max_connections: Int,
+  file: Str,
+  scene: fn(),
+) {
   scenarios.run(
-    main.main,
+    command,
     autostart: false,
     files: [("mill.json", file.bytes)],
     beside: () => _ =

@@ -34,6 +34,8 @@
 14. A section is reported as locked out if `--locked-out` names it, however the run ends, and never
     otherwise.
 15. Losing the terminal or the output never stops a shutdown. It goes on to its verdict and exit code.
+16. An order that had to wait for an open file is sent once at most, and never after its timeout, after
+    an interruption, or once its reply would no longer count.
 
 ## Other rules
 - After an alarm, every section that can still be stopped in order is stopped.
@@ -64,7 +66,9 @@
 - If thousands of sections feed thousands of others through a locked-out one, time and memory grow with
   the number of such pairs. A drill with 1,500 on each side takes under a second and 40 MB, and one with
   5,000 about 3 seconds and 400 MB.
-- Each open connection takes one of the process's open files. An order that finds none free is a miss.
+- Of the orders that are waiting for an open file, switches go first, and then whichever has the least
+  time left. A new order takes its place among them. A lack of memory or local ports is waited out too.
+- A section counts as told to stop, in the log and the report, even while its order waits for a file.
 - A reply counts when it's read. If the command is suspended past a timeout while many replies
   arrive, some of those count as misses.
 - A slow reader of standard output never delays an order, but the exit code waits for it. If the output

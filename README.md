@@ -113,6 +113,9 @@ first connection stays open during the retry, and a reply on either counts, so a
 accept two at once. webstop hangs up, with a TCP reset, as soon as a reply could no longer count.
 Nothing is authenticated, so this is for a trusted control network.
 
+Each connection takes one of the process's open files (`ulimit -n`). An order that finds none free goes
+out once one is. Its timer runs meanwhile, and if that ends first, the order is a miss and is never sent.
+
 ## What's proved
 **The mill's file** (src/mill.stet):
 - If the file is accepted, webstop works on exactly its sections and groups, each with its own name,

@@ -1,56 +1,68 @@
 // Speaks to controllers and switches. Each order has a TCP connection of its own, and is one line
 // that's answered by one line.
+import error
 import net
 import printf
 import streams
+import tasks
+import ./calls { Calls }
 import ./mill { Device }
+import ./sequencer { Order }
 
 // A wrong reply is read this far past the length of the right one, so that the log can show it.
 const spare_reply_bytes = 200
 
-pub table Command | word: Str | confirmation: Str {
-  stop            | "STOP"    | "STOPPED"
-  isolate         | "ISOLATE" | "ISOLATED"
+table Command | word: Str | confirmation: Str {
+  stop        | "STOP"    | "STOPPED"
+  isolate     | "ISOLATE" | "ISOLATED"
 }
 
 pub type Outcome = confirmed | trouble(Text)
 
-spec fn order_line(command: Command, name: Str) -> [u8] {
-  match command {
-    :stop => "STOP " + name + "\n"
-    :isolate => "ISOLATE " + name + "\n"
+spec fn order_line(order: Order, name: Str) -> [u8] {
+  match order {
+    :stop(_, _) => "STOP " + name + "\n"
+    :isolate(_) => "ISOLATE " + name + "\n"
   }
 }
 
-spec fn reply_line(command: Command, name: Str) -> [u8] {
-  match command {
-    :stop => "STOPPED " + name
-    :isolate => "ISOLATED " + name
+spec fn reply_line(order: Order, name: Str) -> [u8] {
+  match order {
+    :stop(_, _) => "STOPPED " + name
+    :isolate(_) => "ISOLATED " + name
   }
 }
 
 // Sends an order, and waits for the reply until the task is canceled.
 // The reply has to name the device, or a wrong address could confirm the wrong section.
-pub fn exchange(device: Device, command: Command) -> Outcome {
+pub fn exchange(device: Device, order: Order) -> Outcome {
   // The order goes out once at most, and only to this device.
   claim before net.connect_within(host, port, _) {
     host == device.address.host and port == device.address.port
   }
 
-  claim before net.Conn.add(_, line) { line == order_line(command, device.name) }
+  claim before net.Conn.add(_, line) { line == order_line(order, device.name) }
   claim net.Conn.add.calls.size <= 1
   claim never uses network except [net.connect_within, net.Conn.add, net.Conn.next_line]
+
+  // It's still wanted, and in time, once it has its connection.
+  claim before net.Conn.add(_, _) {
+    last calls.await_go_ahead(order) returned true
+      and after net.connect_within returned _ { calls.await_go_ahead(order) returned true }
+  }
 
   // Only the exact reply, read after the order was sent, confirms it.
   claim before net.Conn.next_line(_, _, _) { net.Conn.add returned _ }
   claim (result is :confirmed) == any net.Conn.next_line(_, reader, _) returned true {
-    reader.line() == reply_line(command, device.name)
+    reader.line() == reply_line(order, device.name)
   }
 
+  command: Command = if order is :stop(_, _) { :stop } else { :isolate }
   expected = "{command.confirmation} {device.name}"
   var lines = streams.LineReader.new_fail_fast(expected.size + spare_reply_bytes)
   has_reply = {
-    connection = net.connect_within(device.address.host, device.address.port, device.timeout)
+    connection = tasks.limit_waits(device.timeout, () => connect(device, order))
+      else return :trouble("order not sent, since no open file came free in time")
     connection.add("{command.word} {device.name}\n")
     connection.next_line(edit lines)
   } catch e {
@@ -60,4 +72,21 @@ pub fn exchange(device: Device, command: Command) -> Outcome {
   if not has_reply { return :trouble("hung up without a reply") }
   if lines.line() == expected.bytes { return :confirmed }
   :trouble("unexpected reply: {printf.replace_control_chars(lines.line().utf8_lossy())}")
+}
+
+// Waits for an open file if none is free. Returns none if the order may no longer go out.
+fn connect(device: Device, order: Order) -> net.Conn? {
+  while calls.await_go_ahead(order) {
+    connection = net.connect_within(
+      device.address.host, device.address.port, device.timeout,
+    ) catch error.Error { cause: :busy, .. } {
+      Calls.line_up(order)
+      continue
+    }
+
+    Calls.offer_file()  // Where there was one, there may be more.
+    return if calls.await_go_ahead(order) { connection } else { none }
+  }
+
+  none
 }

@@ -3,7 +3,7 @@ import net { Net }
 import random
 import sim
 import time
-import server/scenarios { start_command, wait }
+import server/scenarios { run_command, start_command, wait }
 import ./main
 import ./plant { FakePlant, Plant, Reaction, group, mill_file, section, with_wrapped_main }
 import ./referee { random_layout }
@@ -105,6 +105,52 @@ fn with_files(files: Int, file: Str, scene: fn()) {
   sim.set_max_delay(0ms)
   Tap.set_limit(files)
   with_wrapped_main(main_with_few_files, file, scene)
+}
+
+test "a freed file goes to the order with the least time left, even from a busy chain" {
+  sections = [
+    section("a"),
+    section("after a", ["a"], ms: 5000),
+    section("patient", ms: 9000),
+    section("hurried", ms: 2000),
+  ]
+
+  with_files(1, mill_file(sections), () => {
+    expect run_command("mill.json").exit_code == 0
+    expect Plant.transcript()
+      == ["0.0 STOP a", "0.1 STOP hurried", "0.2 STOP after a", "0.3 STOP patient"]
+  })
+}
+
+test "a silent section's file goes to its switch, ahead of the stop orders that are waiting" {
+  sections = [section("a"), section("b", ms: 3000)]
+  with_files(1, mill_file(sections, [group("g", ["a"])]), () => {
+    Plant.script("STOP a", [:ignore])
+    run = run_command("mill.json")
+    expect Plant.transcript() == ["0.0 STOP a", "2.0 ISOLATE g", "2.1 STOP b"]
+    expect run.exit_code == 0
+  })
+}
+
+test "an order whose timeout ends in line is a miss, and its switch waits for a file too" {
+  sections = [section("slow", ms: 9000), section("a"), section("b", ms: 9000)]
+  with_files(1, mill_file(sections, [group("g", ["a", "b"])]), () => {
+    Plant.script("STOP slow", [:confirm_after(3s)])
+    run = run_command("mill.json")
+    expect Plant.transcript() == ["0.0 STOP slow", "3.0 ISOLATE g"]
+    expect run.stdout.count("section a: order not sent, since no open file came free in time") == 2
+    expect run.exit_code == 0
+  })
+}
+
+test "a file is found even if no order freed it" {
+  with_files(0, mill_file([section("a"), section("b")]), () => {
+    process = start_command("mill.json")
+    wait(500ms)
+    Tap.set_limit(2)
+    expect process.wait_for_exit(120ms) == 0
+    expect Plant.transcript() == ["0.0 STOP a", "0.0 STOP b"]
+  })
 }
 
 // Once one of `settled_by` has been read, a reply to `order` would no longer count.

@@ -16,12 +16,13 @@ shared port Inbox = queue.Queue<News> { handle }
 fn outbox(take request: queue.Request<Order>) -> queue.Response<Order> { Outbox.handle(request) }
 fn inbox(take request: queue.Request<News>) -> queue.Response<News> { Inbox.handle(request) }
 
-fn send(order: Order) {
-  Calls.open(order)
+fn send(order: Order, timeout: Duration) {
+  Calls.open(order, Clock.monotonic() + timeout)
   if not queue.try_put(outbox, order) { panic("the outbox is open and has no limit") }
 }
 
 fn tell(take news: News) {
+  Calls.set_has_news(true)
   if not queue.try_put(inbox, news) { panic("the inbox is open and has no limit") }
 }
 
@@ -50,11 +51,14 @@ pub fn run(mill: Mill, print: fn(take Text)) -> Sequencer {
       Calls = OpenCalls.new() {
     tasks.cancel_when(
       () => coordinate(mill, text => print("{Clock.now()} {text}")),
-      () => tasks.workers(max_tasks: tasks.unlimited, next_to_deliver, order => {
-        claim deliver.calls.size == 1
+      () => tasks.cancel_when(
+        () => tasks.workers(max_tasks: tasks.unlimited, next_to_deliver, order => {
+          claim deliver.calls.size == 1
 
-        deliver(mill, order)
-      }),
+          deliver(mill, order)
+        }),
+        calls.keep_line_moving,
+      ),
     )
   }
 }
@@ -71,22 +75,22 @@ spec fn was_interrupted() -> Bool {
 
 fn coordinate(mill: Mill, log: fn(Str)) -> Sequencer {
   // Every order that goes out is the one that the sequencer has just given.
-  claim before send(order) {
+  claim before send(order, _) {
     last Sequencer.next_order returned some(given) and given == order
   }
 
   // None is for a locked-out section.
-  claim before send(order) {
+  claim before send(order, _) {
     if order is :stop(section, _) { not mill.layout.locked_out.has(section) }
   }
 
   // None goes out twice.
-  claim before send(_) {
+  claim before send(_, _) {
     after send returned _ { Sequencer.next_order returned some(_) }
   }
 
   // It looks for an interruption after each wait, and gives no order once it has seen one.
-  claim before send(_) {
+  claim before send(_, _) {
     is_interrupted returned false
       and after await_news returned _ { is_interrupted returned false }
       and not was_interrupted()
@@ -155,7 +159,7 @@ fn give_orders(edit sequencer: Sequencer, mill: Mill, log: fn(Str)) {
   proved require mill.controllers.size == sequencer.sections.size
 
   // No order is put off, and none is decided on but not sent.
-  claim after Sequencer.next_order returned some(order) { send(order) called }
+  claim after Sequencer.next_order returned some(order) { send(order, _) called }
   claim sequencer.has_nothing_due()
   claim sequencer.is_waiting() or sequencer.is_safe() or sequencer.has_alarm
 
@@ -166,7 +170,7 @@ fn give_orders(edit sequencer: Sequencer, mill: Mill, log: fn(Str)) {
     invariant every done in 0..section { not sequencer.is_due(done) }
 
     order = sequencer.next_order(section) else continue
-    send(order)
+    send(order, recipient(mill, order).timeout)
     log(match order {
       :stop(_, :first) => "{subject(mill, order)}: told to stop"
       :stop(_, :retry) => "{subject(mill, order)}: told to stop again"
@@ -190,6 +194,8 @@ fn hang_up_on_settled(sequencer: Sequencer) {
   for order in Calls.wanted() {
     if not sequencer.awaits(order) { Calls.hang_up(order) }
   }
+
+  Calls.set_has_news(false)
 }
 
 fn take_in_all(edit sequencer: Sequencer, batch: [News], mill: Mill, log: fn(Str)) {
@@ -225,8 +231,8 @@ fn take_in(edit sequencer: Sequencer, news: News, mill: Mill, log: fn(Str)) {
 // An order that fails early still gets its whole time. Otherwise a controller that's out of reach
 // for an instant would use up its retry in that same instant.
 fn deliver(mill: Mill, order: Order) {
-  claim before devices.exchange(device, command) {
-    is_recipient(mill, order, device) and (command is :stop) == (order is :stop(_, _))
+  claim before devices.exchange(device, sent) {
+    is_recipient(mill, order, device) and sent == order
   }
 
   claim devices.exchange.calls.size <= 1
@@ -254,9 +260,12 @@ fn await_reply(device: Device, order: Order) {
   claim devices.exchange called
   claim after devices.exchange returned :confirmed { tell(:confirmed(order)) called }
 
-  match devices.exchange(device, if order is :stop(_, _) { :stop } else { :isolate }) {
+  match devices.exchange(device, order) {
     :confirmed => tell(:confirmed(order))
-    :trouble(text) => if not is_interrupted() { tell(:trouble(order, text)) }
+    :trouble(text) => if calls.is_wanted(order) {
+      tell(:trouble(order, text))
+      Calls.offer_file()  // The call lasts until its timeout, but its connection has closed.
+    }
   }
 }
 

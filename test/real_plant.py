@@ -172,6 +172,17 @@ async def stops_more_sections_than_it_has_files():
         assert out.split("\n\n")[1].count(": stopped\n") == 150
 
 
+async def stops_a_very_large_machine_with_few_files_and_no_reader():
+    for read_end, write_end in [os.pipe(), os.openpty()]:
+        plant = Plant(independent(3000))
+        await plant.start(stdout=write_end, preexec_fn=allow_few_files)
+        os.close(write_end)
+        await plant.wait_for_orders(3000)
+        os.close(read_end)
+        await plant.finish(0)
+        assert len(plant.orders) == len(plant.halted) == 3000
+
+
 async def sends_no_waiting_order_when_an_interruption_frees_files():
     feeders = independent(150)
     plant = Plant(feeders, {"all": list(feeders)}, [f"STOP {name}" for name in feeders])
@@ -281,6 +292,7 @@ for check in [
     outlasts_a_reader_that_stalls_and_then_leaves,
     isolates_when_silent_sections_have_used_up_its_files,
     stops_more_sections_than_it_has_files,
+    stops_a_very_large_machine_with_few_files_and_no_reader,
     sends_no_waiting_order_when_an_interruption_frees_files,
     stops_a_very_large_machine,
     tries_group_after_group,

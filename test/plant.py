@@ -1,0 +1,84 @@
+"""Plays a mill's devices on a real socket, and runs the built program against them."""
+import asyncio
+import json
+import os
+import resource
+from asyncio.subprocess import PIPE
+
+
+class Plant:
+    """Confirms every order after `delay` seconds, apart from those in `ignored`, and those in `held`,
+    which wait until every ignored order has had its retry and timed out. An ignored order's timeout
+    is `timeout_ms`, and any other's is `healthy_ms`."""
+
+    def __init__(self, feeders, groups=None, ignored=(), timeout_ms=60_000, held=(), delay=0,
+                 healthy_ms=60_000, host="127.0.0.1"):
+        self.delay, self.healthy_ms, self.host = delay, healthy_ms, host
+        self.feeders, self.groups = feeders, groups or {}
+        self.ignored, self.timeout_ms, self.held = set(ignored), timeout_ms, held
+        self.orders, self.halted, self.out_of_turn = [], set(), []
+        self.unanswered = {}
+
+    async def answer(self, reader, writer):
+        order = (await reader.readline()).decode().strip()
+        self.orders.append(order)
+        word, name = order.split(" ", 1)
+        members = {name} if word == "STOP" else set(self.groups[name])
+        if any(f not in self.halted and f not in members for m in members for f in self.feeders[m]):
+            self.out_of_turn.append(order)
+        if order in self.ignored:
+            self.unanswered[order] = writer
+            try:
+                await reader.read()
+            except ConnectionError:
+                pass
+        else:
+            if order in self.held:
+                await asyncio.sleep(3 * self.timeout_ms / 1000)
+            if self.delay:
+                await asyncio.sleep(self.delay)
+            self.halted |= members
+            writer.write(f"{'STOPPED' if word == 'STOP' else 'ISOLATED'} {name}\r\n".encode())
+        writer.close()
+
+    async def start(self, stdout=PIPE, stderr=PIPE, arguments=(), **options):
+        self.server = await asyncio.start_server(self.answer, "127.0.0.1", 0, backlog=4096)
+        port = self.server.sockets[0].getsockname()[1]
+        address, path = f"{self.host}:{port}", f"mill{port}.json"
+        sections = [
+            dict(name=name, fed_by=fed_by, controller=address,
+                 timeout_ms=self.timeout_ms if f"STOP {name}" in self.ignored else self.healthy_ms)
+            for name, fed_by in self.feeders.items()
+        ]
+        groups = [
+            dict(name=name, sections=members, switch=address,
+                 timeout_ms=self.timeout_ms if f"ISOLATE {name}" in self.ignored else self.healthy_ms)
+            for name, members in self.groups.items()
+        ]
+        with open(path, "w") as file:
+            json.dump(dict(sections=sections, groups=groups), file)
+        self.process = await asyncio.create_subprocess_exec(
+            os.environ["PROGRAM"], *arguments, path, stdout=stdout, stderr=stderr, **options)
+
+    async def wait_for_orders(self, count):
+        while len(self.orders) < count:
+            await asyncio.sleep(0.01)
+
+    async def finish(self, exit_code):
+        out, err = ((text or b"").decode() for text in await self.process.communicate())
+        self.server.close()
+        assert self.process.returncode == exit_code, (self.process.returncode, err[-500:])
+        assert not self.out_of_turn, self.out_of_turn
+        return out, err
+
+
+def chain(length):
+    return {f"s{i}": [f"s{i - 1}"] if i else [] for i in range(length)}
+
+
+def independent(count):
+    return {f"s{i}": [] for i in range(count)}
+
+
+def allow_few_files():
+    resource.setrlimit(resource.RLIMIT_NOFILE, (64, 64))

@@ -2,14 +2,19 @@
 """Interrupts the built program when it's hard for it to report. Most of the time goes in waiting, so
 each check runs its cases together."""
 import asyncio
+import contextlib
 import os
 import resource
 import signal
+import socket
 import time
+from asyncio.subprocess import PIPE
 
 from plant import Plant, independent
 
 SAFE = "SAFE: every section is stopped or isolated\n"
+INTERRUPTED = "INTERRUPTED: the machine is NOT confirmed safe\n"
+ALARM = "ALARM: the machine is NOT confirmed safe\n"
 
 
 async def reports_on_standard_error_if_the_reader_stalls():
@@ -25,9 +30,105 @@ async def reports_on_standard_error_if_the_reader_stalls():
     assert err == "\n" + "".join(f"{name}: stopped\n" for name in plant.feeders) + SAFE, err[-500:]
 
 
+def read_pipe():
+    return PIPE
+
+
+def unread_pipe():
+    return os.pipe()[1]
+
+
+def full_pipe():
+    write_end = unread_pipe()
+    os.set_blocking(write_end, False)
+    with contextlib.suppress(BlockingIOError):
+        while True:
+            os.write(write_end, b"x" * 4096)
+    os.set_blocking(write_end, True)
+    return write_end
+
+
+def closed_pipe():
+    read_end, write_end = os.pipe()
+    os.close(read_end)
+    return write_end
+
+
+def unread_terminal():
+    return os.openpty()[1]
+
+
+def unread_socket():
+    return [end.detach() for end in socket.socketpair()][1]
+
+
+def full_disk():
+    return os.open("/dev/full", os.O_WRONLY)
+
+
+STALLED = [unread_pipe, full_pipe, unread_terminal, unread_socket]
+BROKEN = [closed_pipe, full_disk]
+
+
+async def start_wordy_run(stdout, stderr, exit_code, **options):
+    """Returns once all is quiet, with a plant and the report that an interruption should then give.
+    That's too long for any buffer, even a pipe that the program enlarges."""
+    names = [f"s{n}" + "x" * 40_000 for n in range(30)]
+    plant = Plant({**{name: [] for name in names}, "reel": names},
+                  ignored=["STOP reel"] if exit_code else [], timeout_ms=50 if exit_code == 1 else 60_000)
+    await plant.start(stdout=stdout(), stderr=stderr(), **options)
+    await plant.wait_for_orders(30)
+    await asyncio.sleep(2)
+    ending = {0: "stopped\n" + SAFE, 1: "silent, no group qualifies\n" + ALARM,
+              3: "told to stop, unconfirmed\n" + INTERRUPTED}[exit_code]
+    return plant, "\n" + "".join(f"{name}: stopped\n" for name in names) + "reel: " + ending
+
+
+async def expect_report_in_time(stdout, stderr, exit_code, **options):
+    plant, report = await start_wordy_run(stdout, stderr, exit_code, **options)
+    signaled = time.monotonic()
+    if plant.process.returncode is None:  # If nothing is stalled, it may have ended.
+        plant.process.send_signal(signal.SIGTERM)
+    watchdog = asyncio.get_running_loop().call_later(15, plant.process.kill)
+    out, err = await plant.finish(exit_code)
+    watchdog.cancel()
+    seconds = time.monotonic() - signaled
+    case = (stdout.__name__, stderr.__name__, exit_code, seconds, err[-200:])
+    if stdout is read_pipe:
+        assert out.endswith(report) and err == "" and seconds < 3, case
+    elif stderr is read_pipe and stdout in STALLED:
+        assert err == report and 4.9 < seconds < 7, case
+    elif stderr is read_pipe:
+        assert err.endswith(report) and seconds < 3, case
+    else:
+        assert seconds < 11.5, case
+
+
+async def reports_on_whichever_output_works_and_ends_in_time():
+    outputs = [read_pipe, *STALLED, *BROKEN]
+    await asyncio.gather(
+        *(expect_report_in_time(stdout, stderr, 0) for stdout in outputs for stderr in outputs),
+        *(expect_report_in_time(stdout, stderr, exit_code)
+          for stdout in outputs for stderr in [read_pipe, full_pipe] for exit_code in [1, 3]),
+        # Stet's own warning about open files is stalled too.
+        expect_report_in_time(full_pipe, full_pipe, 0,
+                              preexec_fn=lambda: resource.setrlimit(resource.RLIMIT_NOFILE, (24, 24))),
+    )
+
+
+async def ends_sooner_at_a_second_ctrl_c():
+    plant, _ = await start_wordy_run(unread_pipe, read_pipe, 3)
+    for _ in range(2):
+        await asyncio.sleep(0.5)
+        plant.process.send_signal(signal.SIGINT)
+    await asyncio.wait_for(plant.finish(-signal.SIGINT), 3)
+
+
 _, most_files = resource.getrlimit(resource.RLIMIT_NOFILE)
 resource.setrlimit(resource.RLIMIT_NOFILE, (min(most_files, 4096), most_files))
 for check in [
     reports_on_standard_error_if_the_reader_stalls,
+    reports_on_whichever_output_works_and_ends_in_time,
+    ends_sooner_at_a_second_ctrl_c,
 ]:
     asyncio.run(asyncio.wait_for(check(), 50))

@@ -22,7 +22,8 @@
    out, and never after an alarm. Each failed switch raises one at once, even if another group then does
    its job.
 8. A section never waits for one that it doesn't depend on, and every run ends, safe or in an alarm.
-9. An interrupted run gives no more orders, and reports each section's last known state.
+9. An interrupted run gives no more orders, and reports each section's last known state, so long as
+   either output can take it within the limits in README.md.
 10. A command line with `--drill`, `--check`, `--silent` or `--dead`, even a refused one, never contacts
     a device or reports the machine safe. It never exits with 0 or 1, and exits with 4 or 5 only if all
     its output was written.
@@ -76,8 +77,8 @@
   code still gives the verdict.
 - Stet itself warns once on standard error when a host's name doesn't resolve or open files run out.
   If standard error is stalled, that warning can hold up every order for a quarter of a second.
-- After a signal, the reader has 5 seconds to take the report. Then the signal ends the command, with
-  no report or verdict. A second Ctrl-C ends it sooner, and SIGQUIT does so at once.
+- Standard error has until 9.5 seconds after an interruption to take the report. If it hasn't, the exit
+  code still gives the verdict. SIGQUIT ends the command at once.
 - Nothing is remembered between runs. A second run starts again from the first sections, so a
   controller that has already stopped should confirm again.
 - The log trails the orders, so a run that's killed outright may have sent orders that it doesn't show.

@@ -31,6 +31,15 @@ in a line, that may be a device's own words.) Then comes a report, whose last li
 | 5 | A drill would end in an alarm, or a check found a section with no group |
 | 74 | A drill's or a check's output couldn't all be written |
 
+## Interrupting a run
+SIGINT or SIGTERM interrupts a real run, which then gives no more orders and prints its report. SIGHUP
+doesn't: a run that loses its terminal, or both outputs, goes on to its verdict and exit code.
+
+- If standard output hasn't taken the whole report 5 seconds after an interruption, the whole report is
+  printed on standard error, and the exit code is the verdict's. Unwritten log lines are lost.
+- Whatever is stalled, the command ends about 10 seconds after the signal at most. A second Ctrl-C ends
+  it sooner.
+
 ## Running with a section locked out
 `--locked-out SECTION` says that a section is out of service, with its power padlocked off. It can be
 repeated, and works in a real run, a drill or a check.

@@ -1,35 +1,79 @@
 // All output goes through a queue and a task of its own, so that a slow or broken reader never
 // holds up an order.
+import exec { Exec }
 import io
+import net { Net }
 import queue
 import tasks
 
+// After a signal, standard output has this long to take the report. Then it's standard error's
+// turn, until the second limit.
+const stdout_limit = 5s
+pub const stderr_limit = 9500ms
+
 shared port Lines = queue.Queue<Text> { handle }
+shared port Writing = Progress { stage, reach }
+
+type Stage = unhurried | interrupted | overdue | done
+type Progress { reached: Stage = :unhurried }
+
+const progressed = tasks.Notify.new()
+
+fn Progress.stage(self) -> Stage { @reached }
+
+fn Progress.reach(edit self, stage: Stage) {
+  @reached = stage
+  progressed.wake_all()
+}
+
+fn await_stage(stage: Stage) -> Bool { progressed.wait_until(() => Writing.stage() == stage) }
 
 fn lines(take request: queue.Request<Text>) -> queue.Response<Text> { Lines.handle(request) }
 
-// Runs `work`, which prints through the function that it's given, and then waits for the output to
-// be written, even if the task has been canceled.
+// Runs `work`, which prints its log and then, in one last call, its report. This then waits for the
+// output to be written, which it only gives up on some time after the task is canceled.
 pub fn keep<R: Owned>(work: fn(fn(take Text)) -> R) -> R {
-  with Lines = queue.Queue<Text>.new(Size.largest()) {
-    (result, _) = tasks.all(
-      () => {
-        result = work(text => {
-          if not queue.try_put(lines, text) { panic("the journal is open and has no limit") }
-        })
+  with Lines = queue.Queue<Text>.new(Size.largest()), Writing = Progress {} {
+    (result, _) = tasks.all(() => {
+      result = work(text => {
+        if not queue.try_put(lines, text) { panic("the journal is open and has no limit") }
+      })
 
-        queue.close(lines)
-        result
-      },
-      () => tasks.uncanceled(forever, write_lines),
-    )
+      queue.close(lines)
+      if not await_stage(:done) { Writing.reach(:interrupted) }
+      result
+    }, write_in_time)
 
     result
   }
 }
 
-// If standard output fails, the rest goes to standard error. A write to that can block every task,
-// so it waits until the work is done.
+fn write_in_time() {
+  // Stet counts the standard streams as connections. No other is touched here.
+  claim never uses network except [Net.write, Net.close]
+  claim before Net.write(connection, _) { is_standard_stream(connection) }
+  claim before Net.close(connection) { is_standard_stream(connection) }
+
+  tasks.uncanceled(forever, () => tasks.cancel_when(write_lines, keep_time))
+  Writing.reach(:done)
+}
+
+spec fn is_standard_stream(connection: net.Conn) -> Bool {
+  any Exec.standard_stream returned :ok(stream) { stream == connection.id() }
+}
+
+// Returns once both outputs have had their time.
+fn keep_time() {
+  if not await_stage(:interrupted) or tasks.sleep(stdout_limit) is not :woke { return }
+  Writing.reach(:overdue)
+
+  // This makes the stalled write fail. If that were canceled partway instead, Stet would turn an
+  // exit code of 0 into 101.
+  if open_stream(:output) is some(stalled) { Net.close(stalled) }
+  _ = tasks.sleep(stderr_limit - stdout_limit)
+}
+
+// If standard output fails, the rest goes to standard error once the work is done.
 fn write_lines() {
   var unwritten = List<Text>()
   while queue.pop(lines) is :ok(line) {
@@ -41,5 +85,27 @@ fn write_lines() {
     io.write_stdout("{line}\n") catch e { unwritten = ["webstop: output was lost: {e}", line] }
   }
 
-  for line in unwritten { io.print_error(line) }
+  if unwritten.pop() is some(report) { write_to_stderr(unwritten, report) }
+}
+
+fn write_to_stderr(log: [Text], report: Str) {
+  stream = open_stream(:error)
+  for line in log {
+    if Writing.stage() is not :overdue { write_error_line(stream, line) }
+  }
+
+  write_error_line(stream, report)
+
+  // Otherwise the exit would wait again, for any warning of Stet's own that's stalled there.
+  if tasks.is_canceled() and stream is some(stalled) { Net.close(stalled) }
+}
+
+// If this fails too, there's nowhere left to say so. `io.print_error` is the last resort, since it
+// blocks every task for as long as the reader stalls.
+fn write_error_line(stream: net.ConnId?, line: Str) {
+  if stream is some(open) { _ = Net.write(open, "{line}\n") } else { io.print_error(line) }
+}
+
+fn open_stream(which: exec.Stream) -> net.ConnId? {
+  if Exec.standard_stream(which) is :ok(stream) { stream } else { none }
 }

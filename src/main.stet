@@ -15,8 +15,8 @@ import ./sequencer { Sequencer }
 import ./shutdown
 import ./trial
 
-// After a signal, this is how long a slow reader has to take the report.
-const report_grace = 5s
+// A signal kills the command if it hasn't ended by this long after.
+const signal_grace = journal.stderr_limit + 500ms
 
 // An order and its news have one route each, so the claims along it cover every real run. A drill
 // has a sequencer of its own, and `stop_machine` plays none.
@@ -24,7 +24,7 @@ claim never uses Sequencer.next_order except [shutdown.give_orders, drill.play]
 claim never uses shutdown.send except [shutdown.give_orders]
 claim never uses shutdown.give_orders except [shutdown.coordinate]
 claim never uses shutdown.Outbox except [shutdown.send, shutdown.next_to_deliver]
-claim never uses network except [devices.exchange]
+claim never uses network except [devices.exchange, journal.write_in_time]
 claim never uses devices.exchange except [shutdown.deliver]
 claim never uses shutdown.deliver except [shutdown.run]
 claim never uses shutdown.tell except [shutdown.deliver]
@@ -87,7 +87,7 @@ fn main() -> u8 {
 
   // A shutdown has to outlast its terminal.
   (exit_code, _) = sockets.ignore_signals([:hup], () => {
-    sockets.until_signal([:int, :term], report_grace, () => stop_machine(machine))
+    sockets.until_signal([:int, :term], signal_grace, () => stop_machine(machine))
   })
 
   exit_code

@@ -101,7 +101,7 @@ async def expect_report_in_time(stdout, stderr, exit_code, **options):
     elif stderr is read_pipe:
         assert err.endswith(report) and seconds < 3, case
     else:
-        assert seconds < 11.5, case
+        assert seconds < 11, case
 
 
 async def reports_on_whichever_output_works_and_ends_in_time():

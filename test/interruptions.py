@@ -10,7 +10,7 @@ import socket
 import time
 from asyncio.subprocess import PIPE
 
-from plant import Plant, independent
+from plant import Plant, chain, independent
 
 SAFE = "SAFE: every section is stopped or isolated\n"
 INTERRUPTED = "INTERRUPTED: the machine is NOT confirmed safe\n"
@@ -124,11 +124,28 @@ async def ends_sooner_at_a_second_ctrl_c():
     await asyncio.wait_for(plant.finish(-signal.SIGINT), 3)
 
 
+def give_each_its_own_address(mill):
+    """That makes it slow to load. The first section keeps the plant's, so a first order is seen."""
+    for n, device in enumerate(mill["sections"][1:] + mill["groups"]):
+        device["controller" if "controller" in device else "switch"] = f"127.1.{n // 250}.{n % 250}:1"
+
+
+async def reports_when_interrupted_before_the_first_order():
+    plant = Plant(chain(3000), {f"g{n}": [f"s{n}"] for n in range(3000)})
+    await plant.start(edit_file=give_each_its_own_address, is_piped=True)
+    await asyncio.sleep(1)
+    plant.process.send_signal(signal.SIGINT)
+    out, err = await plant.finish(3)
+    assert out.endswith("".join(f"s{n}: not told to stop\n" for n in range(3000)) + INTERRUPTED)
+    assert err == "" and not plant.orders
+
+
 _, most_files = resource.getrlimit(resource.RLIMIT_NOFILE)
 resource.setrlimit(resource.RLIMIT_NOFILE, (min(most_files, 4096), most_files))
 for check in [
     reports_on_standard_error_if_the_reader_stalls,
     reports_on_whichever_output_works_and_ends_in_time,
     ends_sooner_at_a_second_ctrl_c,
+    reports_when_interrupted_before_the_first_order,
 ]:
     asyncio.run(asyncio.wait_for(check(), 50))

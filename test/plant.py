@@ -41,7 +41,9 @@ class Plant:
             writer.write(f"{'STOPPED' if word == 'STOP' else 'ISOLATED'} {name}\r\n".encode())
         writer.close()
 
-    async def start(self, stdout=PIPE, stderr=PIPE, arguments=(), **options):
+    async def start(self, stdout=PIPE, stderr=PIPE, arguments=(), edit_file=None, is_piped=False,
+                    **options):
+        """If the mill's file `is_piped`, this returns once the program has read all of it."""
         self.server = await asyncio.start_server(self.answer, "127.0.0.1", 0, backlog=4096)
         port = self.server.sockets[0].getsockname()[1]
         address, path = f"{self.host}:{port}", f"mill{port}.json"
@@ -55,10 +57,19 @@ class Plant:
                  timeout_ms=self.timeout_ms if f"ISOLATE {name}" in self.ignored else self.healthy_ms)
             for name, members in self.groups.items()
         ]
-        with open(path, "w") as file:
-            json.dump(dict(sections=sections, groups=groups), file)
+        mill = dict(sections=sections, groups=groups)
+        if edit_file:
+            edit_file(mill)
+        if is_piped:
+            os.mkfifo(path)
+        else:
+            write_json(path, mill)
         self.process = await asyncio.create_subprocess_exec(
             os.environ["PROGRAM"], *arguments, path, stdout=stdout, stderr=stderr, **options)
+        if is_piped:
+            await asyncio.to_thread(write_json, path, mill)
+            while has_reader(path):
+                await asyncio.sleep(0.001)
 
     async def wait_for_orders(self, count):
         while len(self.orders) < count:
@@ -70,6 +81,19 @@ class Plant:
         assert self.process.returncode == exit_code, (self.process.returncode, err[-500:])
         assert not self.out_of_turn, self.out_of_turn
         return out, err
+
+
+def write_json(path, value):
+    with open(path, "w") as file:
+        file.write(json.dumps(value))
+
+
+def has_reader(fifo):
+    try:
+        os.close(os.open(fifo, os.O_WRONLY | os.O_NONBLOCK))
+        return True
+    except OSError:
+        return False
 
 
 def chain(length):

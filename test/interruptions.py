@@ -4,6 +4,7 @@ each check runs its cases together."""
 import asyncio
 import contextlib
 import os
+import random
 import resource
 import signal
 import socket
@@ -140,6 +141,68 @@ async def reports_when_interrupted_before_the_first_order():
     assert err == "" and not plant.orders
 
 
+async def start_loading(length, mistake=None, **options):
+    def edit_file(mill):
+        give_each_its_own_address(mill)
+        mill["sections"][-1].update(mistake or {})
+
+    plant = Plant(chain(length), ignored=["STOP s0"])
+    await plant.start(edit_file=edit_file, is_piped=True, **options)
+    return plant
+
+
+async def reports_however_soon_after_the_file_is_read():
+    rng = random.Random(1)
+    for length, delay in [(length, delay) for length in [2, 100, 500, 2000] for delay in [0, 0.01, 0.1]]:
+        locked_out = rng.sample(range(1, length), rng.randrange(min(length, 4)))
+        plant = await start_loading(length, arguments=[f"--locked-out=s{n}" for n in locked_out])
+        if rng.randrange(2):
+            plant.process.send_signal(signal.SIGHUP)
+        await asyncio.sleep(delay)
+        plant.process.send_signal(rng.choice([signal.SIGINT, signal.SIGTERM]))
+        out, err = await plant.finish(3)
+        first, rest = out.split("\n\n")[1].split("\n", 1)
+        assert rest == "".join(f"s{n}: {'locked out' if n in locked_out else 'not told to stop'}\n"
+                               for n in range(1, length)) + INTERRUPTED and err == ""
+        was_told = plant.orders or "section s0: told to stop" in out
+        assert first == ("s0: told to stop, unconfirmed" if was_told else "s0: not told to stop")
+
+
+async def refuses_a_mistake_despite_a_signal():
+    for message, options in [
+        ("headbox", dict(mistake=dict(fed_by=["headbox"]))),
+        ("must be at least 1", dict(mistake=dict(timeout_ms=0))),
+        ("speed", dict(mistake=dict(speed=1))),
+        ("headbox", dict(arguments=["--locked-out=headbox"])),
+    ]:
+        plant = await start_loading(2000, **options)
+        if plant.process.returncode is None:
+            plant.process.send_signal(signal.SIGTERM)
+        out, err = await plant.finish(2)
+        assert out == "" and message in err and not plant.orders
+
+
+async def counts_the_loading_toward_a_stalled_readers_time():
+    plant = await start_loading(4000, stdout=full_pipe())
+    signaled = time.monotonic()
+    plant.process.send_signal(signal.SIGTERM)
+    _, err = await plant.finish(3)
+    assert time.monotonic() - signaled < 6
+    assert err == "\n" + "".join(f"s{n}: not told to stop\n" for n in range(4000)) + INTERRUPTED
+
+
+async def ends_at_once_if_the_file_has_not_all_come():
+    os.mkfifo("unfinished.json")
+    for number in [signal.SIGINT, signal.SIGTERM]:
+        process = await asyncio.create_subprocess_exec(
+            os.environ["PROGRAM"], "unfinished.json", stdout=PIPE, stderr=PIPE)
+        with open("unfinished.json", "wb", buffering=0) as pipe:
+            pipe.write(b'{"sections": [')
+            process.send_signal(number)
+            assert await asyncio.wait_for(process.communicate(), 3) == (b"", b"")
+        assert process.returncode == -number
+
+
 _, most_files = resource.getrlimit(resource.RLIMIT_NOFILE)
 resource.setrlimit(resource.RLIMIT_NOFILE, (min(most_files, 4096), most_files))
 for check in [
@@ -147,5 +210,9 @@ for check in [
     reports_on_whichever_output_works_and_ends_in_time,
     ends_sooner_at_a_second_ctrl_c,
     reports_when_interrupted_before_the_first_order,
+    reports_however_soon_after_the_file_is_read,
+    refuses_a_mistake_despite_a_signal,
+    counts_the_loading_toward_a_stalled_readers_time,
+    ends_at_once_if_the_file_has_not_all_come,
 ]:
     asyncio.run(asyncio.wait_for(check(), 50))

@@ -77,7 +77,9 @@
   code still gives the verdict.
 - Stet itself warns once on standard error when a host's name doesn't resolve or open files run out.
   If standard error is stalled, that warning can hold up every order for a quarter of a second.
-- Standard error has until 9.5 seconds after an interruption to take the report. If it hasn't, the exit
+- If a signal comes while the mill is loading, standard output's 5 seconds count from the start of the
+  loading, since the signal's own time isn't known. It always gets at least half a second.
+- Standard error has 4.5 seconds more than standard output to take the report. If it doesn't, the exit
   code still gives the verdict. SIGQUIT ends the command at once.
 - Nothing is remembered between runs. A second run starts again from the first sections, so a
   controller that has already stopped should confirm again.

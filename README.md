@@ -39,6 +39,12 @@ doesn't: a run that loses its terminal, or both outputs, goes on to its verdict 
   printed on standard error, and the exit code is the verdict's. Unwritten log lines are lost.
 - Whatever is stalled, the command ends about 10 seconds after the signal at most. A second Ctrl-C ends
   it sooner.
+- Until the whole of the mill's file has been read, the signal just ends the command, with no report.
+  After that, one that comes before the first order gives the report and exit code 3, and no order is
+  sent. A wrong file or lockout still exits with 2.
+- Thousands of different addresses delay the first order, and that report too: by about 4 seconds for
+  3,000 sections and 3,000 groups with an address each. Twice as many take four times as long. If loading
+  is still going on 10 seconds after a signal, that ends the command, with no order and no report.
 
 ## Running with a section locked out
 `--locked-out SECTION` says that a section is out of service, with its power padlocked off. It can be

@@ -11,6 +11,9 @@ import tasks
 const stdout_limit = 5s
 pub const stderr_limit = 9500ms
 
+// Standard output gets this long even if loading the mill has used up its time.
+const least_stdout_time = 500ms
+
 shared port Lines = queue.Queue<Text> { handle }
 shared port Writing = Progress { stage, reach }
 
@@ -31,30 +34,34 @@ fn await_stage(stage: Stage) -> Bool { progressed.wait_until(() => Writing.stage
 fn lines(take request: queue.Request<Text>) -> queue.Response<Text> { Lines.handle(request) }
 
 // Runs `work`, which prints its log and then, in one last call, its report. This then waits for the
-// output to be written, which it only gives up on some time after the task is canceled.
-pub fn keep<R: Owned>(work: fn(fn(take Text)) -> R) -> R {
+// output to be written, which it only gives up on some time after the task is canceled. If it has
+// been already, `signal_age` is how long ago that signal may have come.
+pub fn keep<R: Owned>(signal_age: Duration, work: fn(fn(take Text)) -> R) -> R {
   with Lines = queue.Queue<Text>.new(Size.largest()), Writing = Progress {} {
-    (result, _) = tasks.all(() => {
-      result = work(text => {
-        if not queue.try_put(lines, text) { panic("the journal is open and has no limit") }
-      })
+    (result, _) = tasks.all(
+      () => {
+        result = work(text => {
+          if not queue.try_put(lines, text) { panic("the journal is open and has no limit") }
+        })
 
-      queue.close(lines)
-      if not await_stage(:done) { Writing.reach(:interrupted) }
-      result
-    }, write_in_time)
+        queue.close(lines)
+        if not await_stage(:done) { Writing.reach(:interrupted) }
+        result
+      },
+      () => write_in_time(signal_age),
+    )
 
     result
   }
 }
 
-fn write_in_time() {
+fn write_in_time(signal_age: Duration) {
   // Stet counts the standard streams as connections. No other is touched here.
   claim never uses network except [Net.write, Net.close]
   claim before Net.write(connection, _) { is_standard_stream(connection) }
   claim before Net.close(connection) { is_standard_stream(connection) }
 
-  tasks.uncanceled(forever, () => tasks.cancel_when(write_lines, keep_time))
+  tasks.uncanceled(forever, () => tasks.cancel_when(write_lines, () => keep_time(signal_age)))
   Writing.reach(:done)
 }
 
@@ -63,8 +70,9 @@ spec fn is_standard_stream(connection: net.Conn) -> Bool {
 }
 
 // Returns once both outputs have had their time.
-fn keep_time() {
-  if not await_stage(:interrupted) or tasks.sleep(stdout_limit) is not :woke { return }
+fn keep_time(signal_age: Duration) {
+  time_left = max(stdout_limit - signal_age, least_stdout_time)
+  if not await_stage(:interrupted) or tasks.sleep(time_left) is not :woke { return }
   Writing.reach(:overdue)
 
   // This makes the stalled write fail. If that were canceled partway instead, Stet would turn an

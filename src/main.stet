@@ -5,6 +5,8 @@ import io
 import settings
 import sockets
 import system
+import tasks
+import unix
 import ./calls { Calls }
 import ./devices
 import ./drill
@@ -14,6 +16,8 @@ import ./report
 import ./sequencer { Sequencer }
 import ./shutdown
 import ./trial
+
+const interruptions: List<unix.SignalKind> = [:int, :term]
 
 // A signal kills the command if it hasn't ended by this long after.
 const signal_grace = journal.stderr_limit + 500ms
@@ -39,7 +43,7 @@ claim never uses report.verdict except [stop_machine]
 
 fn main() -> u8 {
   // No command line that has an option for a trial leads to a real run.
-  claim before stop_machine(_) {
+  claim before stop_machine(_, _) {
     any cli.read<mill.Options>(_, _, _, _, _) returned given {
       not given.drill and not given.check and given.silent.is_empty() and given.dead.is_empty()
     }
@@ -75,25 +79,56 @@ fn main() -> u8 {
     return cli.report(e)
   }
 
+  if options.drill or options.check {
+    :loaded(machine) = load_mill() else return 2
+    return trial.run(machine, options)
+  }
+
+  // A shutdown has to outlast its terminal.
+  (exit_code, received) = sockets.ignore_signals([:hup], () => {
+    sockets.until_signal(interruptions, signal_grace, load_and_stop_machine)
+  })
+
+  if exit_code is none and received is some(signal) { Signals.exit_with_signal(signal) }
+  exit_code else 3
+}
+
+type Loading = loaded(Mill) | refused | cut_short
+
+fn load_mill() -> Loading {
   machine = mill.load() catch e {
-    return match e {
+    // Loading only waits while it reads the file, so that's when the signal came.
+    if tasks.is_canceled() { return :cut_short }
+    _ = match e {
       cli.Error(usage) => cli.report(usage)
       settings.Invalid(invalid) => io.report(2, "webstop: {invalid}")
       mill.Mistake(mistake) => io.report(2, "webstop: {system.unquoted_line(mistake.message)}")
     }
+
+    return :refused
   }
 
-  if options.drill or options.check { return trial.run(machine, options) }
-
-  // A shutdown has to outlast its terminal.
-  (exit_code, _) = sockets.ignore_signals([:hup], () => {
-    sockets.until_signal([:int, :term], signal_grace, () => stop_machine(machine))
-  })
-
-  exit_code
+  :loaded(machine)
 }
 
-fn stop_machine(machine: Mill) -> u8 {
+// Returns the exit code, or none if a signal came before the whole file had been read.
+fn load_and_stop_machine() -> u8? {
+  // Loading can compute for seconds, and a signal only cancels the task some waits later. That
+  // would be after the first order, so this catches the signals again to ask whether one has come.
+  began = Clock.monotonic()
+  (loading, received) = sockets.until_signal(interruptions, signal_grace, load_mill)
+  match loading {
+    :cut_short => none
+    :refused => 2
+    :loaded(machine) if received is none => stop_machine(machine, signal_age: 0s)
+    :loaded(machine) => {
+      _ = tasks.sleep(forever)  // The cancel ends this.
+      stop_machine(machine, signal_age: Clock.monotonic() - began)
+    }
+  }
+}
+
+fn stop_machine(machine: Mill, signal_age: Duration) -> u8 {
   // The exit code is the verdict on the run that was just made.
   claim any shutdown.run returned ended {
     result == if ended.has_alarm { 1 } else if ended.is_safe() { 0 } else { 3 }
@@ -101,7 +136,7 @@ fn stop_machine(machine: Mill) -> u8 {
 
   claim never uses drill.play
 
-  journal.keep(print => {
+  journal.keep(signal_age, print => {
     sequencer = shutdown.run(machine, print)
     print(report.text(machine, sequencer))
     report.verdict(sequencer).exit_code

@@ -172,7 +172,7 @@ async def refuses_a_mistake_despite_a_signal():
     for message, options in [
         ("headbox", dict(mistake=dict(fed_by=["headbox"]))),
         ("must be at least 1", dict(mistake=dict(timeout_ms=0))),
-        ("speed", dict(mistake=dict(speed=1))),
+        ("isn't allowed here", dict(mistake=dict(speed=1))),
         ("headbox", dict(arguments=["--locked-out=headbox"])),
     ]:
         plant = await start_loading(2000, **options)

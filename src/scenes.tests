@@ -83,6 +83,17 @@ test "a device's own words don't start a line of the log" {
   })
 }
 
+test "a device that hangs up in the middle of a reply is logged in plain words, and has missed" {
+  with_mill(mill_file([section("a", ms: 200)], [group("g", ["a"], ms: 200)]), () => {
+    Plant.script("STOP a", [:send("STOPPED a"), :send("STOPPED a")])
+    Plant.script("ISOLATE g", [:send("ISOLATED g")])
+    run = run_command("mill.json")
+    expect run.stdout.count(" section a: hung up in the middle of a reply\n") == 2
+    expect run.stdout.count(" group g: hung up in the middle of a reply\n") == 1
+    expect_alarm(run, "a: silent, isolation of g unconfirmed")
+  })
+}
+
 test "a reply to the first order counts during the retry" {
   with_machine(() => {
     Plant.script("STOP top", [:confirm_after(1500ms), :ignore])

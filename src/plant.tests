@@ -36,8 +36,9 @@ pub fn mill_file(sections: [Text], groups: [Text] = []) -> Text {
   "\{\"sections\": [{sections.join(",")}], \"groups\": [{groups.join(",")}]}"
 }
 
-// What a device does with an order. `send` writes its text as it is, and hangs up.
-pub type Reaction = confirm_after(Duration) | ignore | send(Text)
+// What a device does with an order. `send` writes its text as it is, and hangs up. `break_off` does
+// that with a reset.
+pub type Reaction = confirm_after(Duration) | ignore | send(Text) | break_off(Text)
 
 pub shared port Plant = FakePlant {
   script,
@@ -137,6 +138,11 @@ fn answer(client: net.Conn, port: net.Port) {
     :confirm_after(delay) => confirm_after(delay, client, order)
     :ignore => await_hang_up(client, order)
     :send(text) => client.add(text)
+    :break_off(text) => {
+      client.add(text)
+      _ = tasks.sleep(10ms)
+      net.reset(client)
+    }
   }
 }
 

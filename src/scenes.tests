@@ -1,4 +1,6 @@
 // Runs the real main against a simulated plant.
+import printf
+import random
 import sim
 import unix
 import server/scenarios { CommandResult, HostProcess, run_command, start_command, wait }
@@ -91,6 +93,33 @@ test "a device that hangs up in the middle of a reply is logged in plain words, 
     expect run.stdout.count(" section a: hung up in the middle of a reply\n") == 2
     expect run.stdout.count(" group g: hung up in the middle of a reply\n") == 1
     expect_alarm(run, "a: silent, isolation of g unconfirmed")
+  })
+}
+
+// What the log should say of a controller named `a` that sends this, and then hangs up.
+fn wording_for(sent: Str, is_reset: Bool) -> Text {
+  (line, rest) = sent.cut('\n')
+  reply = line.trim_prefix("\u{feff}").trim_suffix("\r")
+  if line.size > 300 { return "line 1 is too long" }
+  if rest is not none and reply == "STOPPED a" { return "stopped" }
+  if rest is not none {
+    return "unexpected reply: {printf.replace_control_chars(reply)}"
+  }
+
+  if not line.is_empty() { return "hung up in the middle of a reply" }
+  if is_reset { "the connection was lost" } else { "hung up without a reply" }
+}
+
+test "whatever a device sends, and however it hangs up, the log is in a crew's words" (seed: u64) {
+  var rng = random.new(seed)
+  pieces: List<Text> = ["STOPPED a", "STOP", "é", " ", "\r", "\n", "\u{feff}", "x".repeat(301)]
+  sent = List.filled_by(rng.below(4), _ => pieces[rng.below(pieces.size)]).join("")
+  is_reset = rng.below(2) == 0
+  with_mill(mill_file([section("a")]), () => {
+    sim.set_max_delay(0ms)
+    Plant.script("STOP a", [if is_reset { :break_off(sent) } else { :send(sent) }])
+    expect without_times(run_command("mill.json").stdout).lines()[1]
+      == "section a: {wording_for(sent, is_reset)}"
   })
 }
 

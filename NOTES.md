@@ -43,6 +43,8 @@
 - A silent section waits while a group could still qualify, whether that's its first or a later one.
   As soon as it's clear that none will, it's given up on, with one alarm.
 - A late reply needn't be heard or logged. It doesn't count even if there's no group to isolate.
+- The log has no hints for a programmer. Part of a line and then a close, or a reset, is logged as
+  `hung up in the middle of a reply`.
 - The log and the exit code are an alarm's only channels.
 - Two silent sections that choose the same group share one order, and its outcome.
 - A section that was given up on is reported as `silent, isolation of G unconfirmed` if it's in a

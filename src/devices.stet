@@ -66,7 +66,7 @@ pub fn exchange(device: Device, order: Order) -> Outcome {
     connection.add("{command.word} {device.name}\n")
     connection.next_line(edit lines)
   } catch e {
-    return :trouble("{e}")
+    return :trouble(describe(e, edit lines))
   }
 
   if not has_reply { return :trouble("hung up without a reply") }
@@ -89,4 +89,23 @@ fn connect(device: Device, order: Order) -> net.Conn? {
   }
 
   none
+}
+
+// An error's own message may have advice for a programmer, so the log goes by its cause.
+fn describe(problem: error.Error, edit lines: streams.LineReader) -> Text {
+  match problem.cause {
+    :down => "{problem.reason}"  // This is a `net.NotConnected`, such as "connection refused".
+    :denied => "the connection isn't allowed"
+    :timed_out => "the peer timed out"
+    :long_line(_) => "line 1 is too long"
+    :gone if has_unfinished_line(edit lines) => "hung up in the middle of a reply"
+    else => "the connection was lost"
+  }
+}
+
+// A clean end has moved the reader past such a line already, but a reset hasn't.
+fn has_unfinished_line(edit lines: streams.LineReader) -> Bool {
+  var no_more = List<u8>()
+  _ = lines.next_from_buffer(edit no_more, ended: true) catch streams.LineTooLong(_) { return true }
+  lines.at > 0
 }

@@ -99,7 +99,7 @@ test "a device that hangs up in the middle of a reply is logged in plain words, 
 // What the log should say of a controller named `a` that sends this, and then hangs up.
 fn wording_for(sent: Str, is_reset: Bool) -> Text {
   (line, rest) = sent.cut('\n')
-  reply = line.trim_prefix("\u{feff}").trim_suffix("\r")
+  reply = line.trim_suffix("\r")
   if line.size > 300 { return "line 1 is too long" }
   if rest is not none and reply == "STOPPED a" { return "stopped" }
   if rest is not none {

@@ -1,10 +1,11 @@
 # Notes
 
-## Open question
-- Should a group wait for a running section that feeds only a locked-out member of it? Cutting that
-  member's power again changes nothing, so it might not have to. For now it does wait, as rule 3 says:
-  it's the running section that holds it up, and the lockout is only taken on trust. So a larger group
-  may be cut, or none may qualify, just as without the lockout.
+## Open questions
+- What should a signal do if the mill is still loading 10 seconds later, as it can be with over 10,000
+  different addresses? The report can't be made until loading ends, so it and the 10-second limit can't
+  both be had. For now the limit wins: the signal ends the command, with no order sent and no report.
+- Does "no hint meant for a programmer" cover standard error? For now it's only the log. Stet's own
+  warning that open files have run out has such a hint, and webstop has no way to turn that off.
 
 ## Rules that must always hold
 1. No section is told to stop until everything that feeds it is confirmed stopped or isolated. That
@@ -21,7 +22,8 @@
 7. The machine is reported safe only if every section is confirmed stopped or isolated, or is locked
    out, and never after an alarm. Each failed switch raises one at once, even if another group then does
    its job.
-8. A section never waits for one that it doesn't depend on, and every run ends, safe or in an alarm.
+8. A section never waits for one that it doesn't depend on, except for an open file, and every run ends,
+   safe or in an alarm.
 9. An interrupted run gives no more orders, and reports each section's last known state, so long as
    either output can take it within the limits in README.md.
 10. A command line with `--drill`, `--check`, `--silent` or `--dead`, even a refused one, never contacts
@@ -53,6 +55,8 @@
 - At an interruption, a silent section is reported with the group that it's relying on as unconfirmed.
   If it has none, it's `silent, waiting for a group`. That includes one whose retry or switch timed
   out in the same instant as the signal.
+- A group waits for a running section that feeds only a locked-out member of it, since the lockout is
+  taken on trust. So a larger group may be cut, or none may qualify, just as without the lockout.
 - A group's size is the number of sections that it lists, whether or not they've stopped or are
   locked out.
 - Until a group's isolation is confirmed, its other sections still get their stop orders in turn.

@@ -123,9 +123,11 @@ connection once the job is done. Lines end in LF, and a reply may end in CR LF.
 | A controller | `STOP name` | `STOPPED name` |
 | A switch | `ISOLATE name` | `ISOLATED name` |
 
-Any other reply, or a failed connection, is logged, and counts as a miss when the timeout ends. The
-first connection stays open during the retry, and a reply on either counts, so a controller has to
-accept two at once. webstop hangs up, with a TCP reset, as soon as a reply could no longer count.
+Only a connection's first line is its reply. Any other reply, an unfinished line or a failed connection
+is logged, and counts as a miss when the timeout ends. The first connection stays open during the retry,
+and a reply on either counts, so a controller has to accept two at once. **A device that serves several
+sections must accept their connections at once,** or a silent one can get the others' power cut.
+webstop hangs up, with a TCP reset, as soon as a reply could no longer count.
 Nothing is authenticated, so this is for a trusted control network.
 
 Each connection takes one of the process's open files (`ulimit -n`). An order that finds none free goes
@@ -162,8 +164,8 @@ and timeouts:
   even after an alarm. No other order is queued.
 - A silent section isn't left without an isolation under way while a group that holds it qualifies,
   unless the run is interrupted.
-- A queued order is sent at most once, as the right line, and only to its own device's address. Nothing
-  else uses the network.
+- A queued order is sent at most once, as the right line, and only to its own device's address, even
+  if it had to wait for an open file. Nothing else uses the network.
 - An order is confirmed only by the exact reply, read after it was sent. It's missed only once its
   device's timeout has ended. Each such reply and timeout is passed to the decisions through a queue,
   and those still in it at an interruption count too.
@@ -186,7 +188,8 @@ and timeouts:
 - They start from the file and the command line as parsed, and don't say which of those are accepted.
 - They don't show that a queue hands over each item once, that a timer lasts its time, or that a signal
   is noticed. Those jobs are done by Stet's library, through a few short functions in src/shutdown.stet.
-  Nor do they cover the hanging up itself (src/calls.stet), or rule out a crash.
+  Nor do they cover the hanging up itself or the line for open files (src/calls.stet), or rule out a
+  crash.
 
 ## What's checked at run time
 That each section is numbered after all that feeds it, and that there's a device for each section and
@@ -195,7 +198,12 @@ group. Both are checked once, before any order is sent.
 ## What's only tested
 - That "no group qualifies" is raised as soon as it's clear, and not just by the end of the run. A
   separate referee predicts each alarm and status on random machines, after failed isolations too.
-- That a queued order goes out at once, so that no section waits for one that it doesn't depend on.
+- That a queued order goes out at once, or as soon as an open file is free, so that no section otherwise
+  waits for one that it doesn't depend on.
+- That an order which waited for a file is never sent after its timeout, after an interruption, or once
+  its reply would no longer count.
+- That losing the terminal or the output never stops a shutdown.
+- That an interrupted run reports on one output or the other, and ends in time, even during loading.
 - That an order's timer runs for the right time, and that every run ends.
 - That a connection closes just when its reply stops counting, and before the next order needs the room.
 - That an order which is queued or still connecting when a signal comes is never sent.
@@ -206,7 +214,7 @@ For all but the first, the whole command runs against a simulated plant. That in
 dead switches and races, and random mills in which each device has its own port and timeout, with and
 without lockouts. The built program is also run on real sockets: with 3,000 sections, with many of them
 waiting for large groups or locked out, with hundreds of dead switches, with few open files allowed, with
-signals, and with a reader that stalls or leaves.
+signals, with a terminal that hangs up, and with each pair of working, stalled and broken outputs.
 
 Of drills and checks, these are only tested:
 - That a drill has the orders, times and states of a real run with the same timings. On random mills,

@@ -150,6 +150,60 @@ test "a check doesn't count a locked-out section as left running" {
     """)
 }
 
+// The press feeds the group `drive` only by way of the coater, which is locked out.
+fn expect_coater_trial(options: Str, more_groups: List<Text>, exit_code: Int, output: Str) {
+  sections = [
+    section("wire", ms: 200),
+    section("press", ["wire"], ms: 300),
+    section("coater", ["press"], ms: 400),
+    section("reel", ["coater"], ms: 500),
+  ]
+
+  groups = [group("drive", ["wire", "coater"], ms: 600)]
+  with_mill(mill_file(sections, groups + more_groups), () => {
+    expect run_command("{options} --locked-out coater mill.json")
+      == CommandResult { exit_code, stdout: "{output}\n" }
+  })
+}
+
+test "a group waits for a running section that feeds only its locked-out member" {
+  expect_coater_trial("--drill --silent wire", [], 5, """
+    DRILL: no device is contacted
+    0 STOP wire
+    200 STOP wire
+
+    wire: silent, no group qualifies
+    press: not told to stop
+    coater: locked out
+    reel: not told to stop
+    DRILL: would end in an alarm at 400 ms
+    """)
+
+  all = group("all", ["wire", "press", "coater", "reel"], ms: 700)
+  expect_coater_trial("--drill --silent wire", [all], 4, """
+    DRILL: no device is contacted
+    0 STOP wire
+    200 STOP wire
+    400 ISOLATE all
+
+    wire: isolated by all
+    press: isolated by all
+    coater: locked out
+    reel: isolated by all
+    DRILL: would end safe at 1100 ms
+    """)
+
+  expect_coater_trial("--check", [], 5, """
+    CHECK: no device is contacted
+    no fault: 1000 ms
+    wire: no group, 3 left running
+    press: no group, 2 left running
+    coater: locked out
+    reel: no group, 1 left running
+    CHECK: 3 of 4 sections have no group
+    """)
+}
+
 test "any section can be locked out, even one whose name looks like an option" {
   name = each("-north", "--help", "a=b", "séchoir")
   with_mill(mill_file([section(name), section("b", [name])]), () => {

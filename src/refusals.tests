@@ -10,6 +10,7 @@ test "a file that can't be sequenced is refused" {
     (mill_file([]), "there are no sections"),
     (mill_file([wire, wire]), "section wire is listed twice"),
     (mill_file([section("a", ["b"])]), "section a names b, which isn't a section"),
+    (mill_file([section("wire", ["headbox"], ms: 200)]), "headbox"),
     (mill_file([section("a", ["a"])]), "the web runs in a circle through a"),
     (mill_file([section("a", ["b"]), section("b", ["a"])]), "in a circle through a, b"),
     (mill_file([section("a", address: "nowhere")]), "the address of a isn't HOST:PORT"),

@@ -106,6 +106,15 @@ async def stops_a_very_large_machine_with_few_files_and_no_reader():
         assert len(plant.orders) == len(plant.halted) == 3000
 
 
+async def outlasts_a_warning_about_files_that_nobody_can_read():
+    plant = Plant(independent(150), delay=0.1)
+    read_end, write_end = os.pipe()
+    os.close(read_end)
+    await plant.start(stdout=write_end, stderr=write_end, preexec_fn=allow_few_files)
+    await plant.finish(0)
+    assert len(plant.halted) == 150
+
+
 async def sends_no_waiting_order_when_an_interruption_frees_files():
     feeders = independent(150)
     plant = Plant(feeders, {"all": list(feeders)}, [f"STOP {name}" for name in feeders])
@@ -216,6 +225,7 @@ for check in [
     isolates_when_silent_sections_have_used_up_its_files,
     stops_more_sections_than_it_has_files,
     stops_a_very_large_machine_with_few_files_and_no_reader,
+    outlasts_a_warning_about_files_that_nobody_can_read,
     sends_no_waiting_order_when_an_interruption_frees_files,
     stops_a_very_large_machine,
     tries_group_after_group,

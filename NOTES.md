@@ -78,6 +78,8 @@
 - A section counts as told to stop, in the log and the report, even while its order waits for a file.
 - A reply counts when it's read. If the command is suspended past a timeout while many replies
   arrive, some of those count as misses.
+- A signal interrupts a run once the command notices it, which can take a few milliseconds on a busy
+  computer. An order may still go out in that time.
 - A slow reader of standard output never delays an order, but the exit code waits for it. If the output
   can't be written, the shutdown goes on, the rest is printed to standard error at the end, and the exit
   code still gives the verdict.

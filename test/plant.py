@@ -1,9 +1,12 @@
 """Plays a mill's devices on a real socket, and runs the built program against them."""
 import asyncio
+import itertools
 import json
 import os
 import resource
 from asyncio.subprocess import PIPE
+
+file_numbers = itertools.count()
 
 
 class Plant:
@@ -45,8 +48,8 @@ class Plant:
                     **options):
         """If the mill's file `is_piped`, this returns once the program has read all of it."""
         self.server = await asyncio.start_server(self.answer, "127.0.0.1", 0, backlog=4096)
-        port = self.server.sockets[0].getsockname()[1]
-        address, path = f"{self.host}:{port}", f"mill{port}.json"
+        address = f"{self.host}:{self.server.sockets[0].getsockname()[1]}"
+        path = f"mill{next(file_numbers)}.json"
         sections = [
             dict(name=name, fed_by=fed_by, controller=address,
                  timeout_ms=self.timeout_ms if f"STOP {name}" in self.ignored else self.healthy_ms)

@@ -1,12 +1,5 @@
 # Notes
 
-## Open questions
-- What should a signal do if the mill is still loading 10 seconds later, as it can be with over 10,000
-  different addresses? The report can't be made until loading ends, so it and the 10-second limit can't
-  both be had. For now the limit wins: the signal ends the command, with no order sent and no report.
-- Does "no hint meant for a programmer" cover standard error? For now it's only the log. Stet's own
-  warning that open files have run out has such a hint, and webstop has no way to turn that off.
-
 ## Rules that must always hold
 1. No section is told to stop until everything that feeds it is confirmed stopped or isolated. That
    includes whatever feeds it through locked-out sections, which aren't waited for themselves.

@@ -132,6 +132,8 @@ Nothing is authenticated, so this is for a trusted control network.
 
 Each connection takes one of the process's open files (`ulimit -n`). An order that finds none free goes
 out once one is. Its timer runs meanwhile, and if that ends first, the order is a miss and is never sent.
+When open files run out, a warning on standard error says so. It may have a hint that's meant for a
+programmer, but the shutdown goes on, and the orders wait their turn.
 
 ## What's proved
 **The mill's file** (src/mill.stet):

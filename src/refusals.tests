@@ -13,6 +13,7 @@ test "a file that can't be sequenced is refused" {
     (mill_file([section("wire", ["headbox"], ms: 200)]), "headbox"),
     (mill_file([section("a", ["a"])]), "the web runs in a circle through a"),
     (mill_file([section("a", ["b"]), section("b", ["a"])]), "in a circle through a, b"),
+    (mill_file([section("wire", ["press"]), section("press", ["wire"])]), "circle"),
     (mill_file([section("a", address: "nowhere")]), "the address of a isn't HOST:PORT"),
     (mill_file([section("a", ms: 0)]), "must be at least 1"),
     (mill_file([section("")]), "must be printable"),

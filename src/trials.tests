@@ -75,6 +75,83 @@ test "a drill with a dead switch tries the next group, and would end in an alarm
     """)
 }
 
+test "groups of one size are tried as they're listed, and the report names the first" {
+  sections = [
+    section("wire", ms: 100),
+    section("press", ["wire"], ms: 200),
+    section("reel", ["press"], ms: 200),
+  ]
+
+  groups = [
+    group("all", ["wire", "press", "reel"], ms: 500),
+    group("main feed", ["wire", "press"], ms: 300),
+    group("backup feed", ["wire", "press"], ms: 400),
+  ]
+
+  options = "--drill --silent wire --dead all --dead 'backup feed' --dead 'main feed'"
+  expect_trial(mill_file(sections, groups), options, 5, """
+    DRILL: no device is contacted
+    0 STOP wire
+    100 STOP wire
+    200 ISOLATE main feed
+    500 ISOLATE backup feed
+    900 ISOLATE all
+
+    wire: silent, isolation of main feed unconfirmed
+    press: not told to stop
+    reel: not told to stop
+    DRILL: would end in an alarm at 1400 ms
+    """)
+}
+
+test "in a drill, a silent section waits for what feeds its group" {
+  sections = [
+    section("top", ms: 100),
+    section("bottom", ms: 900),
+    section("press", ["top", "bottom"], ms: 200),
+    section("reel", ["press"], ms: 250),
+  ]
+
+  groups = [group("tp", ["top", "press"], ms: 300)]
+  expect_trial(mill_file(sections, groups), "--drill --silent top", 4, """
+    DRILL: no device is contacted
+    0 STOP top
+    0 STOP bottom
+    100 STOP top
+    900 ISOLATE tp
+    1200 STOP reel
+
+    top: isolated by tp
+    bottom: stopped
+    press: isolated by tp
+    reel: stopped
+    DRILL: would end safe at 1450 ms
+    """)
+}
+
+test "a drill goes on with the other branch after an alarm" {
+  sections = [
+    section("top", ms: 100),
+    section("bottom", ms: 500),
+    section("former", ["bottom"], ms: 300),
+    section("press", ["top", "former"], ms: 200),
+  ]
+
+  expect_trial(mill_file(sections), "--drill --silent top", 5, """
+    DRILL: no device is contacted
+    0 STOP top
+    0 STOP bottom
+    100 STOP top
+    500 STOP former
+
+    top: silent, no group qualifies
+    bottom: stopped
+    former: stopped
+    press: not told to stop
+    DRILL: would end in an alarm at 800 ms
+    """)
+}
+
 test "all that happens at one instant is taken in before a group is chosen" {
   sections = [
     section("top", ms: 200),
@@ -132,6 +209,28 @@ test "groups of one instant follow its stop orders, and confirm in the file's or
     d: stopped
     e: stopped
     DRILL: would end safe at 500 ms
+    """)
+}
+
+test "a drill's last section waits for the slower of two that feed a locked-out one" {
+  sections = [
+    section("top wire", ms: 2000),
+    section("bottom wire", ms: 500),
+    section("press", ["top wire", "bottom wire"], ms: 500),
+    section("dryer", ["press"], ms: 800),
+  ]
+
+  expect_trial(mill_file(sections), "--drill --locked-out press", 4, """
+    DRILL: no device is contacted
+    0 STOP top wire
+    0 STOP bottom wire
+    2000 STOP dryer
+
+    top wire: stopped
+    bottom wire: stopped
+    press: locked out
+    dryer: stopped
+    DRILL: would end safe at 2800 ms
     """)
 }
 
@@ -241,6 +340,7 @@ test "a wrong command line is refused, and never becomes a real run" {
     ("--drill other.json", "other.json"),
     ("--check --silent press mill.json", "--drill"),
     ("--check --drill mill.json", "--drill and --check"),
+    ("--drill --check mill.json", "together"),
     ("--help --check mill.json", "--help"),
     ("--drill --help mill.json", "--help"),
     ("-h --silent=press", "--help"),
@@ -254,6 +354,11 @@ test "a wrong command line is refused, and never becomes a real run" {
 test "a drill that's too long to time exactly is refused" {
   file = mill_file([section("a"), section("b", ["a"], ms: Int.max_value())])
   expect_refusal(file, "--drill mill.json", "a time over 1152921504606846 ms is too large")
+}
+
+test "a drill that ends a millisecond past the limit is refused" {
+  sections = [section("wire", ms: 1_152_921_504_606_846), section("press", ["wire"], ms: 1)]
+  expect_refusal(mill_file(sections), "--drill mill.json", "1152921504606846")
 }
 
 test "a check is refused, with nothing printed, if only its last drill is too long" {

@@ -14,7 +14,9 @@ pub const stderr_limit = 9500ms
 // Standard output gets this long even if loading the mill has used up its time.
 const least_stdout_time = 500ms
 
-shared port Lines = queue.Queue<Text> { handle }
+type Entry = log(Text) | report(Text)
+
+shared port Entries = queue.Queue<Entry> { handle }
 shared port Writing = Progress { stage, reach }
 
 type Stage = unhurried | interrupted | overdue | done
@@ -31,20 +33,26 @@ fn Progress.reach(edit self, stage: Stage) {
 
 fn await_stage(stage: Stage) -> Bool { progressed.wait_until(() => Writing.stage() == stage) }
 
-fn lines(take request: queue.Request<Text>) -> queue.Response<Text> { Lines.handle(request) }
+fn entries(take request: queue.Request<Entry>) -> queue.Response<Entry> { Entries.handle(request) }
 
-// Runs `work`, which prints its log and then, in one last call, its report. This then waits for the
-// output to be written, which it only gives up on some time after the task is canceled. If it has
-// been already, `signal_age` is how long ago that signal may have come.
-pub fn keep<R: Owned>(signal_age: Duration, work: fn(fn(take Text)) -> R) -> R {
-  with Lines = queue.Queue<Text>.new(Size.largest()), Writing = Progress {} {
+fn add(take entry: Entry) {
+  if not queue.try_put(entries, entry) { panic("the journal is open and has no limit") }
+}
+
+// Runs `work`, which logs as it goes, and prints the report that `report_on` makes of its result.
+// This then waits for the output to be written, which it only gives up on some time after the task
+// is canceled. If it has been already, `signal_age` is how long ago that signal may have come.
+pub fn keep<R: Owned>(
+  signal_age: Duration,
+  work: fn(fn(take Text)) -> R,
+  report_on: fn(R) -> Text,
+) -> R {
+  with Entries = queue.Queue<Entry>.new(Size.largest()), Writing = Progress {} {
     (result, _) = tasks.all(
       () => {
-        result = work(text => {
-          if not queue.try_put(lines, text) { panic("the journal is open and has no limit") }
-        })
-
-        queue.close(lines)
+        result = work(line => add(:log(line)))
+        add(:report(report_on(result)))
+        queue.close(entries)
         if not await_stage(:done) { Writing.reach(:interrupted) }
         result
       },
@@ -61,7 +69,7 @@ fn write_in_time(signal_age: Duration) {
   claim before Net.write(connection, _) { is_standard_stream(connection) }
   claim before Net.close(connection) { is_standard_stream(connection) }
 
-  tasks.uncanceled(forever, () => tasks.cancel_when(write_lines, () => keep_time(signal_age)))
+  tasks.uncanceled(forever, () => tasks.cancel_when(write_entries, () => keep_time(signal_age)))
   Writing.reach(:done)
 }
 
@@ -82,18 +90,29 @@ fn keep_time(signal_age: Duration) {
 }
 
 // If standard output fails, the rest goes to standard error once the work is done.
-fn write_lines() {
-  var unwritten = List<Text>()
-  while queue.pop(lines) is :ok(line) {
-    if not unwritten.is_empty() {
-      unwritten.push(line)
-      continue
+fn write_entries() {
+  var unwritten_log = List<Text>(), has_failed = false
+  while queue.pop(entries) is :ok(entry) {
+    if not has_failed {
+      io.write_stdout("{entry.text()}\n") catch e {
+        has_failed = true
+        unwritten_log.push("webstop: output was lost: {e}")
+      }
     }
 
-    io.write_stdout("{line}\n") catch e { unwritten = ["webstop: output was lost: {e}", line] }
+    if has_failed {
+      match entry {
+        :log(line) => unwritten_log.push(line)
+        :report(report) => write_to_stderr(unwritten_log, report)
+      }
+    }
   }
+}
 
-  if unwritten.pop() is some(report) { write_to_stderr(unwritten, report) }
+fn Entry.text(self) -> Str {
+  match self {
+    :log(text) | :report(text) => text
+  }
 }
 
 fn write_to_stderr(log: [Text], report: Str) {

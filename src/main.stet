@@ -136,9 +136,11 @@ fn stop_machine(machine: Mill, signal_age: Duration) -> u8 {
 
   claim never uses drill.play
 
-  journal.keep(signal_age, print => {
-    sequencer = shutdown.run(machine, print)
-    print(report.text(machine, sequencer))
-    report.verdict(sequencer).exit_code
-  })
+  sequencer = journal.keep(
+    signal_age,
+    log => shutdown.run(machine, log),
+    last_known => report.text(machine, last_known),
+  )
+
+  report.verdict(sequencer).exit_code
 }

@@ -6,13 +6,9 @@ import net { Net }
 import queue
 import tasks
 
-// After a signal, standard output has this long to take the report. Then it's standard error's
-// turn, until the second limit.
-const stdout_limit = 5s
-pub const stderr_limit = 9500ms
-
-// Standard output gets this long even if loading the mill has used up its time.
-const least_stdout_time = 500ms
+// Once a run is interrupted, standard output has `stdout_time` to take the report. If it doesn't,
+// standard error then has `stderr_time`.
+pub data Patience { stdout_time: Duration, stderr_time: Duration }
 
 type Entry = log(Text) | report(Text)
 
@@ -40,10 +36,10 @@ fn add(take entry: Entry) {
 }
 
 // Runs `work`, which logs as it goes, and prints the report that `report_on` makes of its result.
-// This then waits for the output to be written, which it only gives up on some time after the task
-// is canceled. If it has been already, `signal_age` is how long ago that signal may have come.
+// This then waits for the output to be written, for as long as it takes unless the task is
+// canceled.
 pub fn keep<R: Owned>(
-  signal_age: Duration,
+  patience: Patience,
   work: fn(fn(take Text)) -> R,
   report_on: fn(R) -> Text,
 ) -> R {
@@ -56,20 +52,20 @@ pub fn keep<R: Owned>(
         if not await_stage(:done) { Writing.reach(:interrupted) }
         result
       },
-      () => write_in_time(signal_age),
+      () => write_in_time(patience),
     )
 
     result
   }
 }
 
-fn write_in_time(signal_age: Duration) {
+fn write_in_time(patience: Patience) {
   // Stet counts the standard streams as connections. No other is touched here.
   claim never uses network except [Net.write, Net.close]
   claim before Net.write(connection, _) { is_standard_stream(connection) }
   claim before Net.close(connection) { is_standard_stream(connection) }
 
-  tasks.uncanceled(forever, () => tasks.cancel_when(write_entries, () => keep_time(signal_age)))
+  tasks.uncanceled(forever, () => tasks.cancel_when(write_entries, () => keep_time(patience)))
   Writing.reach(:done)
 }
 
@@ -78,15 +74,14 @@ spec fn is_standard_stream(connection: net.Conn) -> Bool {
 }
 
 // Returns once both outputs have had their time.
-fn keep_time(signal_age: Duration) {
-  time_left = max(stdout_limit - signal_age, least_stdout_time)
-  if not await_stage(:interrupted) or tasks.sleep(time_left) is not :woke { return }
+fn keep_time(patience: Patience) {
+  if not await_stage(:interrupted) or tasks.sleep(patience.stdout_time) is not :woke { return }
   Writing.reach(:overdue)
 
   // This makes the stalled write fail. If that were canceled partway instead, Stet would turn an
   // exit code of 0 into 101.
   if open_stream(:output) is some(stalled) { Net.close(stalled) }
-  _ = tasks.sleep(stderr_limit - stdout_limit)
+  _ = tasks.sleep(patience.stderr_time)
 }
 
 // If standard output fails, the rest goes to standard error once the work is done.

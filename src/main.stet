@@ -3,24 +3,18 @@
 import cli
 import io
 import settings
-import sockets
 import system
 import tasks
-import unix
 import ./calls { Calls }
 import ./devices
 import ./drill
-import ./journal
+import ./interruption { Loading }
+import ./journal { Patience }
 import ./mill { Mill }
 import ./report
 import ./sequencer { Sequencer }
 import ./shutdown
 import ./trial
-
-const interruptions: List<unix.SignalKind> = [:int, :term]
-
-// A signal kills the command if it hasn't ended by this long after.
-const signal_grace = journal.stderr_limit + 500ms
 
 // An order and its news have one route each, so the claims along it cover every real run. A drill
 // has a sequencer of its own, and `stop_machine` plays none.
@@ -84,16 +78,8 @@ fn main() -> u8 {
     return trial.run(machine, options)
   }
 
-  // A shutdown has to outlast its terminal.
-  (exit_code, received) = sockets.ignore_signals([:hup], () => {
-    sockets.until_signal(interruptions, signal_grace, load_and_stop_machine)
-  })
-
-  if exit_code is none and received is some(signal) { Signals.exit_with_signal(signal) }
-  exit_code else 3
+  interruption.supervise(load_mill, stop_machine)
 }
-
-type Loading = loaded(Mill) | refused | cut_short
 
 fn load_mill() -> Loading {
   machine = mill.load() catch e {
@@ -111,24 +97,7 @@ fn load_mill() -> Loading {
   :loaded(machine)
 }
 
-// Returns the exit code, or none if a signal came before the whole file had been read.
-fn load_and_stop_machine() -> u8? {
-  // Loading can compute for seconds, and a signal only cancels the task some waits later. That
-  // would be after the first order, so this catches the signals again to ask whether one has come.
-  began = Clock.monotonic()
-  (loading, received) = sockets.until_signal(interruptions, signal_grace, load_mill)
-  match loading {
-    :cut_short => none
-    :refused => 2
-    :loaded(machine) if received is none => stop_machine(machine, signal_age: 0s)
-    :loaded(machine) => {
-      _ = tasks.sleep(forever)  // The cancel ends this.
-      stop_machine(machine, signal_age: Clock.monotonic() - began)
-    }
-  }
-}
-
-fn stop_machine(machine: Mill, signal_age: Duration) -> u8 {
+fn stop_machine(machine: Mill, patience: Patience) -> u8 {
   // The exit code is the verdict on the run that was just made.
   claim any shutdown.run returned ended {
     result == if ended.has_alarm { 1 } else if ended.is_safe() { 0 } else { 3 }
@@ -137,7 +106,7 @@ fn stop_machine(machine: Mill, signal_age: Duration) -> u8 {
   claim never uses drill.play
 
   sequencer = journal.keep(
-    signal_age,
+    patience,
     log => shutdown.run(machine, log),
     last_known => report.text(machine, last_known),
   )

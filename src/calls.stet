@@ -2,6 +2,7 @@
 // was kept for nothing could leave a device, or this program, with no room for the next order. If
 // this program's open files run out even so, orders wait in line for them.
 import tasks
+import ./inbox
 import ./sequencer { Order }
 
 pub shared port Calls = OpenCalls {
@@ -14,8 +15,6 @@ pub shared port Calls = OpenCalls {
   line_up,
   has_line,
   offer_file,
-  set_has_news,
-  has_news,
 }
 
 pub type Delay = not_delayed | in_line | had_turn
@@ -32,7 +31,6 @@ pub type OpenCalls {
   listening: Map<Order, Call> = Map(),
   closing: Set<Order> = Set(),
   line: Heap<Place> = Heap(),  // Some of these may have been hung up on since.
-  is_behind: Bool = false,     // There's news that may call for hanging up on some of them.
 }
 
 // No call announces a file that's freed by a name's lookup, or by another program.
@@ -40,7 +38,6 @@ const recheck_interval = 10ms
 
 const cleared = tasks.Notify.new()
 const lined_up = tasks.Notify.new()
-const caught_up = tasks.Notify.new()
 
 pub fn OpenCalls.new() -> OpenCalls { OpenCalls {} }
 
@@ -92,13 +89,6 @@ fn goes_before(a: Place, b: Place) -> Bool {
   (a.order is :stop(_, _), a.deadline) < (b.order is :stop(_, _), b.deadline)
 }
 
-pub fn OpenCalls.set_has_news(edit self, has_news: Bool) {
-  @is_behind = has_news
-  if not has_news { caught_up.wake_all() }
-}
-
-pub fn OpenCalls.has_news(self) -> Bool { @is_behind }
-
 // Runs `work` for an order that has been opened, and cancels it if the order is hung up on. It
 // starts once the calls that were hung up on have closed, since it may need their room.
 pub fn hold(order: Order, work: fn()) {
@@ -123,7 +113,7 @@ pub fn await_go_ahead(order: Order) -> Bool {
   _ = call.changed.wait_until(() => Calls.find(order)?.delay != :in_line)
 
   // The very reply that freed a file may have settled this order.
-  _ = caught_up.wait_until(() => not Calls.has_news())
+  inbox.await_all_read()
   is_wanted(order) and Clock.monotonic() < call.deadline
 }
 

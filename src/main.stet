@@ -8,6 +8,7 @@ import tasks
 import ./calls { Calls }
 import ./devices
 import ./drill
+import ./inbox
 import ./interruption { Loading }
 import ./journal { Patience }
 import ./mill { Mill }
@@ -25,8 +26,8 @@ claim never uses shutdown.Outbox except [shutdown.send, shutdown.next_to_deliver
 claim never uses network except [devices.exchange, journal.write_in_time]
 claim never uses devices.exchange except [shutdown.deliver]
 claim never uses shutdown.deliver except [shutdown.run]
-claim never uses shutdown.tell except [shutdown.deliver]
-claim never uses shutdown.Inbox except [shutdown.tell, shutdown.await_news, shutdown.drain_inbox]
+claim never uses inbox.tell except [shutdown.deliver]
+claim never uses inbox.Inbox except [inbox.tell, inbox.await_news, inbox.drain_inbox]
 claim never uses Calls.hang_up except [shutdown.hang_up_on_settled]
 claim never uses Sequencer.confirm except [shutdown.coordinate, drill.play]
 claim never uses Sequencer.time_out except [shutdown.coordinate, drill.play]

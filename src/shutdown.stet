@@ -4,31 +4,20 @@ import queue
 import tasks
 import ./calls { Calls, OpenCalls }
 import ./devices
+import ./inbox { Inbox, News, Unread, await_news, drain_inbox, tell }
 import ./mill { Device, Mill, recipient }
 import ./sequencer { Order, Sequencer, covered_ends_safe, covers, ends_safe_or_in_alarm }
 
-type News = confirmed(Order) | timed_out(Order) | trouble(Order, Text)
-
-// Neither queue needs a limit, since a section has at most two orders and a group at most one.
 shared port Outbox = queue.Queue<Order> { handle }
-shared port Inbox = queue.Queue<News> { handle }
 
 fn outbox(take request: queue.Request<Order>) -> queue.Response<Order> { Outbox.handle(request) }
-fn inbox(take request: queue.Request<News>) -> queue.Response<News> { Inbox.handle(request) }
 
 fn send(order: Order, timeout: Duration) {
   Calls.open(order, Clock.monotonic() + timeout)
   if not queue.try_put(outbox, order) { panic("the outbox is open and has no limit") }
 }
 
-fn tell(take news: News) {
-  Calls.set_has_news(true)
-  if not queue.try_put(inbox, news) { panic("the inbox is open and has no limit") }
-}
-
 fn next_to_deliver() -> tasks.Next<Order> { queue.pop(outbox) }
-fn await_news() -> tasks.Next<List<News>> { queue.pop_many(inbox, Size.largest()) }
-fn drain_inbox() -> List<News> { queue.drain(inbox) }
 
 // Claims can't name these calls of std, so each has a function here.
 fn is_interrupted() -> Bool { tasks.is_canceled() }
@@ -46,8 +35,10 @@ pub fn run(mill: Mill, print: fn(take Text)) -> Sequencer {
   claim coordinate.calls.size == 1
   claim any coordinate returned last_known { identical(last_known, result) }
 
+  // Neither queue needs a limit, since a section has at most two orders and a group at most one.
   with Outbox = queue.Queue<Order>.new(Size.largest()),
       Inbox = queue.Queue<News>.new(Size.largest()),
+      Unread = inbox.Flag.new(),
       Calls = OpenCalls.new() {
     tasks.cancel_when(
       () => coordinate(mill, text => print("{Clock.now()} {text}")),
@@ -147,6 +138,10 @@ fn coordinate(mill: Mill, log: fn(Str)) -> Sequencer {
     :ok(batch) = await_news() else break
     take_in_all(edit sequencer, batch, mill, log)
     hang_up_on_settled(sequencer)
+
+    // Orders that waited for a file were held back in case this news settled them. Any that it did
+    // have now been hung up on, so the rest may go.
+    inbox.mark_all_read()
   }
 
   // News that came just before the interruption is part of the last known state.
@@ -194,8 +189,6 @@ fn hang_up_on_settled(sequencer: Sequencer) {
   for order in Calls.wanted() {
     if not sequencer.awaits(order) { Calls.hang_up(order) }
   }
-
-  Calls.set_has_news(false)
 }
 
 fn take_in_all(edit sequencer: Sequencer, batch: [News], mill: Mill, log: fn(Str)) {

@@ -5,8 +5,8 @@ import net
 import printf
 import streams
 import tasks
-import ./calls { Calls }
 import ./mill { Device }
+import ./open_files
 import ./sequencer { Order }
 
 // A wrong reply is read this far past the length of the right one, so that the log can show it.
@@ -47,8 +47,8 @@ pub fn exchange(device: Device, order: Order) -> Outcome {
 
   // It's still wanted, and in time, once it has its connection.
   claim before net.Conn.add(_, _) {
-    last calls.await_go_ahead(order) returned true
-      and after net.connect_within returned _ { calls.await_go_ahead(order) returned true }
+    last open_files.await_go_ahead(order) returned true
+      and after net.connect_within returned _ { open_files.await_go_ahead(order) returned true }
   }
 
   // Only the exact reply, read after the order was sent, confirms it.
@@ -76,19 +76,9 @@ pub fn exchange(device: Device, order: Order) -> Outcome {
 
 // Waits for an open file if none is free. Returns none if the order may no longer go out.
 fn connect(device: Device, order: Order) -> net.Conn? {
-  while calls.await_go_ahead(order) {
-    connection = net.connect_within(
-      device.address.host, device.address.port, device.timeout,
-    ) catch error.Error { cause: :busy, .. } {
-      Calls.line_up(order)
-      continue
-    }
-
-    Calls.offer_file()  // Where there was one, there may be more.
-    return if calls.await_go_ahead(order) { connection } else { none }
-  }
-
-  none
+  open_files.connect_in_turn(order, () => {
+    net.connect_within(device.address.host, device.address.port, device.timeout)
+  })
 }
 
 // An error's own message may have advice for a programmer, so the log goes by its cause.

@@ -6,6 +6,7 @@ import ./calls { Calls, OpenCalls }
 import ./devices
 import ./inbox { Inbox, News, Unread, await_news, drain_inbox, tell }
 import ./mill { Device, Mill, recipient }
+import ./open_files { Line, WaitingLine }
 import ./sequencer { Order, Sequencer, covered_ends_safe, covers, ends_safe_or_in_alarm }
 
 shared port Outbox = queue.Queue<Order> { handle }
@@ -13,7 +14,8 @@ shared port Outbox = queue.Queue<Order> { handle }
 fn outbox(take request: queue.Request<Order>) -> queue.Response<Order> { Outbox.handle(request) }
 
 fn send(order: Order, timeout: Duration) {
-  Calls.open(order, Clock.monotonic() + timeout)
+  Calls.open(order)
+  Line.issue(order, Clock.monotonic() + timeout)
   if not queue.try_put(outbox, order) { panic("the outbox is open and has no limit") }
 }
 
@@ -39,7 +41,8 @@ pub fn run(mill: Mill, print: fn(take Text)) -> Sequencer {
   with Outbox = queue.Queue<Order>.new(Size.largest()),
       Inbox = queue.Queue<News>.new(Size.largest()),
       Unread = inbox.Flag.new(),
-      Calls = OpenCalls.new() {
+      Calls = OpenCalls.new(),
+      Line = WaitingLine.new() {
     tasks.cancel_when(
       () => coordinate(mill, text => print("{Clock.now()} {text}")),
       () => tasks.cancel_when(
@@ -48,7 +51,7 @@ pub fn run(mill: Mill, print: fn(take Text)) -> Sequencer {
 
           deliver(mill, order)
         }),
-        calls.keep_line_moving,
+        open_files.keep_line_moving,
       ),
     )
   }
@@ -247,6 +250,8 @@ fn deliver(mill: Mill, order: Order) {
   calls.hold(order, () => {
     _ = tasks.all(() => await_reply(device, order), () => await_timeout(device, order))
   })
+
+  open_files.release()
 }
 
 fn await_reply(device: Device, order: Order) {
@@ -257,7 +262,7 @@ fn await_reply(device: Device, order: Order) {
     :confirmed => tell(:confirmed(order))
     :trouble(text) => if calls.is_wanted(order) {
       tell(:trouble(order, text))
-      Calls.offer_file()  // The call lasts until its timeout, but its connection has closed.
+      open_files.release()  // The call lasts until its timeout, but its connection has closed.
     }
   }
 }

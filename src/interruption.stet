@@ -9,9 +9,9 @@
 import sockets
 import tasks
 import unix
+import ./exit_codes
 import ./journal { Patience }
 import ./mill { Mill }
-import ./report { Verdict }
 
 const signals: List<unix.SignalKind> = [:int, :term]
 
@@ -40,7 +40,7 @@ pub fn supervise(load: fn() -> Loading, stop: fn(Mill, Patience) -> u8) -> u8 {
   // The signal ends the command once main returns, so nobody should see this code. If anyone does,
   // it mustn't say that the machine is safe.
   if received is some(signal) { Signals.exit_with_signal(signal) }
-  Verdict.interrupted.exit_code
+  exit_codes.interrupted
 }
 
 // Returns the exit code, or none if the loading was cut short.
@@ -51,7 +51,7 @@ fn load_and_stop(load: fn() -> Loading, stop: fn(Mill, Patience) -> u8) -> u8? {
   (loading, received) = sockets.until_signal(signals, time_limit, load)
   match loading {
     :cut_short => none
-    :refused => 2
+    :refused => exit_codes.refused
     :loaded(machine) if received is none => stop(machine, Patience { stdout_time, stderr_time })
     :loaded(machine) => {
       _ = tasks.sleep(forever)  // The cancel ends this.

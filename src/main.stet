@@ -8,6 +8,7 @@ import tasks
 import ./calls { Calls }
 import ./devices
 import ./drill
+import ./exit_codes
 import ./inbox
 import ./interruption { Loading }
 import ./journal { Patience }
@@ -68,14 +69,14 @@ fn main() -> u8 {
   options = cli.read<mill.Options>("webstop", prints_help: false) catch e {
     // The help exits with 0, which a caller would take for a safe machine.
     if e.reason is :help and Env.args().any(word => trial.is_option(word)) {
-      return io.report(2, "webstop: give --help by itself")
+      return io.report(exit_codes.refused, "webstop: give --help by itself")
     }
 
     return cli.report(e)
   }
 
   if options.drill or options.check {
-    :loaded(machine) = load_mill() else return 2
+    :loaded(machine) = load_mill() else return exit_codes.refused
     return trial.run(machine, options)
   }
 
@@ -88,8 +89,9 @@ fn load_mill() -> Loading {
     if tasks.is_canceled() { return :cut_short }
     _ = match e {
       cli.Error(usage) => cli.report(usage)
-      settings.Invalid(invalid) => io.report(2, "webstop: {invalid}")
-      mill.Mistake(mistake) => io.report(2, "webstop: {system.unquoted_line(mistake.message)}")
+      settings.Invalid(invalid) => io.report(exit_codes.refused, "webstop: {invalid}")
+      mill.Mistake(mistake) =>
+        io.report(exit_codes.refused, "webstop: {system.unquoted_line(mistake.message)}")
     }
 
     return :refused

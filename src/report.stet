@@ -1,11 +1,12 @@
 // Words the end of a run: each section's last known state, and whether the machine is safe.
+import ./exit_codes
 import ./mill { Mill }
 import ./sequencer { Sequencer }
 
-pub table Verdict | exit_code: u8 | message: Str {
-  safe            | 0             | "SAFE: every section is stopped or isolated"
-  alarm           | 1             | "ALARM: the machine is NOT confirmed safe"
-  interrupted     | 3             | "INTERRUPTED: the machine is NOT confirmed safe"
+pub table Verdict | exit_code: u8          | message: Str {
+  safe            | exit_codes.safe        | "SAFE: every section is stopped or isolated"
+  alarm           | exit_codes.alarm       | "ALARM: the machine is NOT confirmed safe"
+  interrupted     | exit_codes.interrupted | "INTERRUPTED: the machine is NOT confirmed safe"
 }
 
 pub fn verdict(sequencer: Sequencer) -> Verdict {

@@ -4,6 +4,7 @@ import io
 import system
 import ./check { Cut, Finding }
 import ./drill { Faults }
+import ./exit_codes
 import ./mill { Device, Mill, Mistake, Options, recipient }
 import ./report
 
@@ -38,14 +39,14 @@ pub fn run(mill: Mill, options: Options) -> u8 {
       drill.TooLong(_) => "a time over {drill.latest_time.ms()} ms is too large to give exactly"
     }
 
-    return io.report(2, "webstop: {system.unquoted_line(message)}")
+    return io.report(exit_codes.refused, "webstop: {system.unquoted_line(message)}")
   }
 
   io.write_stdout(outcome.text) catch e {
-    return io.report(cli.io_error_code, "webstop: output was lost: {e}")
+    return io.report(exit_codes.trial_output_lost, "webstop: output was lost: {e}")
   }
 
-  if outcome.has_passed { 4 } else { 5 }
+  if outcome.has_passed { exit_codes.trial_passed } else { exit_codes.trial_failed }
 }
 
 fn faults_in(options: Options, mill: Mill) -> Faults {

@@ -1,11 +1,11 @@
-// webstop [--drill [--silent SECTION]... [--dead GROUP]... | --check]
-//   [--locked-out SECTION]... MILL.json
+// Reads the command line, and starts a real run or a trial, which is a drill or a check.
 import cli
 import io
 import settings
 import system
 import tasks
 import ./calls { Calls }
+import ./command_line { Options }
 import ./devices
 import ./drill
 import ./exit_codes
@@ -40,7 +40,7 @@ claim never uses report.verdict except [stop_machine]
 fn main() -> u8 {
   // No command line that has an option for a trial leads to a real run.
   claim before stop_machine(_, _) {
-    any cli.read<mill.Options>(_, _, _, _, _) returned given {
+    any cli.read<Options>(_, _, _, _, _) returned given {
       not given.drill and not given.check and given.silent.is_empty() and given.dead.is_empty()
     }
   }
@@ -66,9 +66,9 @@ fn main() -> u8 {
     any stop_machine returned code { code == result }
   }
 
-  options = cli.read<mill.Options>("webstop", prints_help: false) catch e {
+  options = cli.read<Options>("webstop", prints_help: false) catch e {
     // The help exits with 0, which a caller would take for a safe machine.
-    if e.reason is :help and Env.args().any(word => trial.is_option(word)) {
+    if command_line.mixes_help_with_trial(e) {
       return io.report(exit_codes.refused, "webstop: give --help by itself")
     }
 

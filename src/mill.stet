@@ -5,6 +5,7 @@ import json { Json }
 import settings
 import system
 import unicode
+import ./command_line { Options }
 import ./layout { Layout }
 import ./sequencer { Order }
 
@@ -47,25 +48,6 @@ pub fn recipient(mill: Mill, order: Order) -> read Device {
     :stop(section, _) => mill.controllers[section]
     :isolate(group) => mill.switches[group]
   }
-}
-
-// Stops a paper machine's sections after a sheet break, upstream first.
-pub data Options {
-  mill: cli.File,
-  locked_out: List<cli.AnyText>,  // this section is already isolated, so it gets no order
-  drill: Bool,                    // play one shutdown on paper, and contact no device
-  silent: List<cli.AnyText>,      // in the drill, this section's controller never answers
-  dead: List<cli.AnyText>,        // in the drill, this group's switch never answers
-  check: Bool,                    // drill each section as the only silent one, and sum that up
-}
-  where drill or (silent.is_empty() and dead.is_empty()), "--silent and --dead need --drill",
-    not (drill and check), "--drill and --check can't be given together"
-
-pub Options is cli.Cli {
-  mill as "MILL.json",
-  locked_out as "--locked-out SECTION",
-  silent as "--silent SECTION",
-  dead as "--dead GROUP"
 }
 
 pub data Mistake { message: Text }

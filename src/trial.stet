@@ -3,18 +3,14 @@ import cli
 import io
 import system
 import ./check { Cut, Finding }
+import ./command_line { Options }
 import ./drill { Faults }
 import ./exit_codes
-import ./mill { Device, Mill, Mistake, Options, recipient }
+import ./mill { Device, Mill, Mistake, recipient }
 import ./report
 
 // It has passed if the drill would end safe, or the check found a group for every section.
 data Outcome { text: Text, has_passed: Bool }
-
-// Whether this word of a command line is one of the options for a trial.
-pub fn is_option(word: Str) -> Bool {
-  word.cut('=').0 is "--drill" | "--check" | "--silent" | "--dead"
-}
 
 spec fn is_given(outcome: Outcome, exit_code: u8) -> Bool {
   io.printed() == outcome.text.bytes and (exit_code == 4) == outcome.has_passed

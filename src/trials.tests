@@ -351,6 +351,18 @@ test "a wrong command line is refused, and never becomes a real run" {
   expect_refusal(two_wires(), arguments, message)
 }
 
+test "--help is refused beside each option that it lists, apart from --locked-out" {
+  with_mill(two_wires(), () => {
+    help = run_command("--help").stdout
+    options = help.lines().filter_map(line => (try line.strip_prefix("  --")).cut(' ').0)
+    expect options.has("drill") and options.has("locked-out")
+    for option in options {
+      exit_code = if option == "locked-out" { 0 } else { 2 }
+      expect run_command("--help --{option} press").exit_code == exit_code
+    }
+  })
+}
+
 test "a drill that's too long to time exactly is refused" {
   file = mill_file([section("a"), section("b", ["a"], ms: Int.max_value())])
   expect_refusal(file, "--drill mill.json", "a time over 1152921504606846 ms is too large")

@@ -1,8 +1,6 @@
 // Reads the command line, and starts a real run or a trial, which is a drill or a check.
 import cli
-import io
 import settings
-import system
 import tasks
 import ./calls { Calls }
 import ./command_line { Options }
@@ -13,6 +11,7 @@ import ./inbox
 import ./interruption { Loading }
 import ./journal { Patience }
 import ./mill { Mill }
+import ./refusal { Mistake, refuse }
 import ./report
 import ./sequencer { Sequencer }
 import ./shutdown
@@ -68,10 +67,7 @@ fn main() -> u8 {
 
   options = cli.read<Options>("webstop", prints_help: false) catch e {
     // The help exits with 0, which a caller would take for a safe machine.
-    if command_line.mixes_help_with_trial(e) {
-      return io.report(exit_codes.refused, "webstop: give --help by itself")
-    }
-
+    if command_line.mixes_help_with_trial(e) { return refuse("give --help by itself") }
     return cli.report(e)
   }
 
@@ -89,9 +85,8 @@ fn load_mill() -> Loading {
     if tasks.is_canceled() { return :cut_short }
     _ = match e {
       cli.Error(usage) => cli.report(usage)
-      settings.Invalid(invalid) => io.report(exit_codes.refused, "webstop: {invalid}")
-      mill.Mistake(mistake) =>
-        io.report(exit_codes.refused, "webstop: {system.unquoted_line(mistake.message)}")
+      settings.Invalid(invalid) => refuse("{invalid}")
+      Mistake(mistake) => refuse("{mistake}")
     }
 
     return :refused

@@ -7,6 +7,7 @@ import system
 import unicode
 import ./command_line { Options }
 import ./layout { Layout }
+import ./refusal { Mistake, unknown_name }
 import ./sequencer { Order }
 
 // A name is sent as part of a line, so it can't hold a line break.
@@ -49,8 +50,6 @@ pub fn recipient(mill: Mill, order: Order) -> read Device {
     :isolate(group) => mill.switches[group]
   }
 }
-
-pub data Mistake { message: Text }
 
 // Whether `mill` is the machine in `file`, apart from the order of its sections. Names are unique,
 // so each number stands for the one section that has its name.
@@ -221,8 +220,7 @@ fn lockouts_of(names: [cli.AnyText], numbers: Map<Text, Size>) -> Set<Size> {
 
   var found = Set<Size>()
   for name in names {
-    number = numbers.get(name.text())
-      else fail Mistake { message: "the mill has no section named \"{name.text()}\"" }
+    number = numbers.get(name.text()) else fail unknown_name("section", name)
     _ = found.add(number)
   }
 

@@ -1,12 +1,12 @@
 // Tries a mill's file without stopping the machine, and prints what a shutdown would do.
 import cli
 import io
-import system
 import ./check { Cut, Finding }
 import ./command_line { Options }
 import ./drill { Faults }
 import ./exit_codes
-import ./mill { Device, Mill, Mistake, recipient }
+import ./mill { Device, Mill, recipient }
+import ./refusal { Mistake, refuse, unknown_name }
 import ./report
 
 // It has passed if the drill would end safe, or the check found a group for every section.
@@ -30,12 +30,11 @@ pub fn run(mill: Mill, options: Options) -> u8 {
   outcome = {
     if options.check { run_check(mill) } else { run_drill(mill, faults_in(options, mill)) }
   } catch e {
-    message = match e {
-      Mistake(mistake) => mistake.message
-      drill.TooLong(_) => "a time over {drill.latest_time.ms()} ms is too large to give exactly"
+    return match e {
+      Mistake(mistake) => refuse("{mistake}")
+      drill.TooLong(_) =>
+        refuse("a time over {drill.latest_time.ms()} ms is too large to give exactly")
     }
-
-    return io.report(exit_codes.refused, "webstop: {system.unquoted_line(message)}")
   }
 
   io.write_stdout(outcome.text) catch e {
@@ -59,8 +58,7 @@ fn faults_in(options: Options, mill: Mill) -> Faults {
 }
 
 fn number_of(name: cli.AnyText, kind: Str, devices: [Device]) -> Size {
-  devices.find_where(device => device.name == name.text())
-    else fail Mistake { message: "the mill has no {kind} named \"{name.text()}\"" }
+  devices.find_where(device => device.name == name.text()) else fail unknown_name(kind, name)
 }
 
 fn run_drill(mill: Mill, faults: Faults) -> Outcome {

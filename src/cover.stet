@@ -23,7 +23,7 @@ pub spec fn covers(layout: Layout, group: Int, section: Int) -> Bool {
 
 // Whether no switch has failed, and no other section is silent.
 pub spec fn Sequencer.has_no_fault_but(self, section: Int) -> Bool {
-  not @switches.has(:unconfirmed) and every other, status in @sections {
+  not @switches.has(:failed) and every other, status in @sections {
     other == section or status is not :silent | :isolating(_) | :stranded
   }
 }

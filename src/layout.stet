@@ -48,12 +48,12 @@ spec fn are_live_feeders(
     }
 }
 
-spec fn are_inlets(inlets: [Size], members: [Size], feeders: [List<Size>]) -> Bool {
+spec fn are_inlets(inlets: [Size], members: [Size], live_feeders: [List<Size>]) -> Bool {
   every inlet in inlets {
-    not members.has(inlet) and any member in members { feeders[member].has(inlet) }
+    not members.has(inlet) and any member in members { live_feeders[member].has(inlet) }
   }
     and every member in members {
-      every feeder in feeders[member] { members.has(feeder) or inlets.has(feeder) }
+      every feeder in live_feeders[member] { members.has(feeder) or inlets.has(feeder) }
     }
 }
 
@@ -85,20 +85,20 @@ fn look_through(direct: [Size], locked_out: Set<Size>, live_feeders: [List<Size>
   found.keys()
 }
 
-fn inlets_of(members: [Size], feeders: [List<Size>]) -> List<Size> {
-  claim are_inlets(result, members, feeders)
+fn inlets_of(members: [Size], live_feeders: [List<Size>]) -> List<Size> {
+  claim are_inlets(result, members, live_feeders)
 
   inside = Set.of(members)
-  var all_feeders = Set<Size>()
+  var found = Set<Size>()
   for done, member in members {
     invariant every feeder: Size {
-      all_feeders.has(feeder) == any at in 0..done { feeders[members[at]].has(feeder) }
+      found.has(feeder) == any at in 0..done { live_feeders[members[at]].has(feeder) }
     }
 
-    all_feeders.extend(feeders[member])
+    found.extend(live_feeders[member])
   }
 
-  all_feeders.keys().filter(feeder => not inside.has(feeder))
+  found.keys().filter(feeder => not inside.has(feeder))
 }
 
 pub fn Layout.section_count(self) -> Size { @feeders.size }

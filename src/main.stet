@@ -49,14 +49,14 @@ fn main() -> u8 {
 
   // A trial is of the machine that was made from the file, and its exit code is the program's.
   claim before trial.run(used, _) {
-    any mill.check returned made { identical(made, used) }
+    any mill.build returned made { identical(made, used) }
   }
 
   claim every trial.run returned code { code == result }
 
   // The machine that's stopped is the one that was made from the file.
   claim before shutdown.run(used, _) {
-    any mill.check returned made { identical(made, used) }
+    any mill.build returned made { identical(made, used) }
   }
 
   // It's stopped only once, and the exit code comes from that run.

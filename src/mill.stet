@@ -108,17 +108,17 @@ spec fn are_numbers_of(sections: [Size], names: [Name], numbers: Map<Text, Size>
 
 // Reads the file that the command line names, and locks out the sections that it names.
 pub fn load() -> Mill {
-  claim before check(_, names) {
+  claim before build(_, names) {
     any cli.given<Options> returned given { identical(given.locked_out, names) }
   }
 
   settings.load(() => {
     options = cli.given<Options>()
-    check(settings.read_json<MillFile>(options.mill.path()), options.locked_out)
+    build(settings.read_json<MillFile>(options.mill.path()), options.locked_out)
   })
 }
 
-fn check(file: MillFile, locked_out: [cli.AnyText]) -> Mill {
+fn build(file: MillFile, locked_out: [cli.AnyText]) -> Mill {
   claim if succeeds { is_faithful(result, file) }
 
   // A section is locked out if it was named, and never otherwise.

@@ -33,12 +33,12 @@ spec fn may_be_cut(
       sections.get(member) is some(:silent | :isolating(_))
         or may_be_told(layout, sections, hope, member)
     }
-    :confirmed | :unconfirmed => false
+    :confirmed | :failed => false
   }
 }
 
 // No reply or timeout, in any sequence, can confirm a section that's outside `hope`.
-spec fn covers_future(
+spec fn bounds_future(
   layout: Layout,
   sections: [Status],
   switches: [Switch],
@@ -69,7 +69,7 @@ spec fn is_within(some_hope: [Bool], more_hope: [Bool]) -> Bool {
 // Says which sections could still end up confirmed. Any section that gets an order may answer it,
 // or may go silent and call for its groups, one after another as their switches fail.
 fn Sequencer.best_case(self) -> List<Bool> {
-  claim covers_future(@layout, @sections, @switches, result) and is_within(result, @hope)
+  claim bounds_future(@layout, @sections, @switches, result) and is_within(result, @hope)
   claim terminates
 
   var reached = @sections.map(status => status.is_confirmed())
@@ -144,7 +144,7 @@ fn Sequencer.may_isolate(self, group: Size, reached: [Bool]) -> Bool {
     :unused => @layout.groups[group].any(member => {
       @sections[member] is :silent | :isolating(_) or @may_answer(member, reached)
     })
-    :confirmed | :unconfirmed => false
+    :confirmed | :failed => false
   }
 
   is_wanted and @layout.keeps_order(group, feeder => reached[feeder])

@@ -53,6 +53,7 @@ fn describe(section: Size, sequencer: Sequencer, mill: Mill) -> Text {
   }
 }
 
+// The report words a switch that has failed just as it does one that's still at work.
 fn unconfirmed(group: Size, mill: Mill) -> Text {
   "silent, isolation of {mill.switches[group].name} unconfirmed"
 }

@@ -18,8 +18,8 @@ pub type Status =
 
 pub fn Status.is_confirmed(self) -> Bool { self is :stopped | :isolated(_) | :locked_out }
 
-// What's known of a group's isolation switch. If it's `unconfirmed`, the group has failed.
-pub type Switch = unused | ordered | confirmed | unconfirmed
+// What's known of a group's isolation switch. It has `failed` once its timeout has run out.
+pub type Switch = unused | ordered | confirmed | failed
 
 pub type Order = stop(section: Size, attempt: Attempt) | isolate(group: Size)
 
@@ -53,13 +53,13 @@ pub unique type Sequencer {
     }
   }
   // An alarm is raised for these two causes, and for nothing else.
-  claim @has_alarm == (@switches.has(:unconfirmed) or @sections.has(:stranded))
+  claim @has_alarm == (@switches.has(:failed) or @sections.has(:stranded))
   // "No group qualifies" is true when it's said, and stays true whatever happens afterward.
   claim every section in 0..@sections.size {
     if @sections[section] is :stranded { has_no_group(@layout, @sections, @switches, section) }
   }
   // These two are why it stays true.
-  claim covers_future(@layout, @sections, @switches, @hope)
+  claim bounds_future(@layout, @sections, @switches, @hope)
   claim every section in 0..@sections.size {
     if @sections[section] is :stranded { is_hopeless(@layout, @switches, @hope, section) }
   }
@@ -93,9 +93,7 @@ pub unique type Sequencer {
   // Only a reply or a timeout can settle a switch.
   claim every method except [confirm, time_out] {
     every group in 0..@switches.size {
-      if @switches[group] is :confirmed | :unconfirmed {
-        @switches[group] == (old @switches)[group]
-      }
+      if @switches[group] is :confirmed | :failed { @switches[group] == (old @switches)[group] }
     }
   }
 
@@ -119,7 +117,7 @@ spec fn safe_to_cut(layout: Layout, sections: [Status], group: Int) -> Bool {
 }
 
 spec fn has_failed(switches: [Switch], group: Int) -> Bool {
-  0 <= group < switches.size and switches[group] is :unconfirmed
+  0 <= group < switches.size and switches[group] is :failed
 }
 
 spec fn qualifies(
@@ -182,7 +180,7 @@ pub spec fn Sequencer.leaves_none_powered(self) -> Bool {
         or every group in 0..@switches.size {
           not is_member(@layout, group, section)
             or not safe_to_cut(@layout, @sections, group)
-            or @switches[group] is :unconfirmed
+            or @switches[group] is :failed
         }
     }
   }
@@ -211,8 +209,8 @@ spec fn may_follow(was: Status, now: Status, switches: [Switch]) -> Bool {
 spec fn switch_may_follow(was: Switch, now: Switch) -> Bool {
   now == was or match was {
     :unused => now is :ordered
-    :ordered => now is :confirmed | :unconfirmed
-    :confirmed | :unconfirmed => false
+    :ordered => now is :confirmed | :failed
+    :confirmed | :failed => false
   }
 }
 
@@ -359,7 +357,7 @@ fn Sequencer.smallest_group(self, section: Size) -> Size? {
     }
 
     if smallest is some(best) and @layout.groups[best].size <= members.size { continue }
-    if @switches[group] is :unconfirmed or not members.has(section) { continue }
+    if @switches[group] is :failed or not members.has(section) { continue }
     if @layout.keeps_order(group, feeder => @sections[feeder].is_confirmed()) { smallest = group }
   }
 
@@ -381,7 +379,7 @@ pub fn Sequencer.smallest_failed_group(self, section: Size) -> Size? {
   var smallest: Size? = none
   for group, members in @layout.groups {
     if smallest is some(best) and @layout.groups[best].size <= members.size { continue }
-    if @switches[group] is :unconfirmed and members.has(section) { smallest = group }
+    if @switches[group] is :failed and members.has(section) { smallest = group }
   }
 
   smallest
@@ -479,8 +477,7 @@ pub fn Sequencer.time_out(edit self, order: Order) -> Bool {
 
   claim every group in 0..@switches.size {
     was = (old @switches)[group]
-    @switches[group]
-      == if was is :ordered and order == :isolate(group) { :unconfirmed } else { was }
+    @switches[group] == if was is :ordered and order == :isolate(group) { :failed } else { was }
   }
 
   claim result == not identical(self, old self)
@@ -495,7 +492,7 @@ pub fn Sequencer.time_out(edit self, order: Order) -> Bool {
     }
     :isolate(group) => {
       if @switches[group] is not :ordered { return false }
-      @switches[group] = :unconfirmed
+      @switches[group] = :failed
       @has_alarm = true
       for member in @layout.groups[group] {
         if @sections[member] == :isolating(group) { @sections[member] = :silent }

@@ -12,13 +12,19 @@ import ./sequencer { Order }
 // A wrong reply is read this far past the length of the right one, so that the log can show it.
 const spare_reply_bytes = 200
 
-table Command | word: Str | confirmation: Str {
-  stop        | "STOP"    | "STOPPED"
-  isolate     | "ISOLATE" | "ISOLATED"
-}
-
 pub type Outcome = confirmed | trouble(Text)
 
+pub table order_word(order: Order) -> Str {
+  :stop(_, _) => "STOP"
+  :isolate(_) => "ISOLATE"
+}
+
+table reply_word(order: Order) -> Str {
+  :stop(_, _) => "STOPPED"
+  :isolate(_) => "ISOLATED"
+}
+
+// The claims spell the lines out for themselves, so that they check those tables.
 spec fn order_line(order: Order, name: Str) -> [u8] {
   match order {
     :stop(_, _) => "STOP " + name + "\n"
@@ -57,13 +63,12 @@ pub fn exchange(device: Device, order: Order) -> Outcome {
     reader.line() == reply_line(order, device.name)
   }
 
-  command: Command = if order is :stop(_, _) { :stop } else { :isolate }
-  expected = "{command.confirmation} {device.name}"
+  expected = "{reply_word(order)} {device.name}"
   var lines = streams.LineReader.new_fail_fast(expected.size + spare_reply_bytes)
   has_reply = {
     connection = tasks.limit_waits(device.timeout, () => connect(device, order))
       else return :trouble("order not sent, since no open file came free in time")
-    connection.add("{command.word} {device.name}\n")
+    connection.add("{order_word(order)} {device.name}\n")
     connection.next_line(edit lines)
   } catch e {
     return :trouble(describe(e, edit lines))

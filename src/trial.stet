@@ -3,6 +3,7 @@ import cli
 import io
 import ./check { Cut, Finding }
 import ./command_line { Options }
+import ./devices { order_word }
 import ./drill { Faults }
 import ./exit_codes
 import ./mill { Device, Mill, recipient }
@@ -65,7 +66,7 @@ fn run_drill(mill: Mill, faults: Faults) -> Outcome {
   played = drill.play(mill, faults)
   var text = "DRILL: no device is contacted\n"
   for given in played.orders {
-    word = if given.order is :stop(_, _) { "STOP" } else { "ISOLATE" }
+    word = order_word(given.order)
     text.add("{given.at.ms()} {word} {recipient(mill, given.order).name}\n")
   }
 

@@ -51,11 +51,13 @@ pub shared port Plant = FakePlant {
   history,
 }
 
+// Times are since the first order.
+data Arrival { at: Duration, order: Text, port: net.Port }
+
 pub type FakePlant {
   scripts: Map<Text, List<Reaction>> = Map(),
-  orders: List<Text> = [],
-  arrivals: List<(Int, Text)> = [],
-  abandoned: List<Text> = [],
+  arrivals: List<Arrival> = [],
+  abandoned: List<(Duration, Text)> = [],
   lines: List<Text> = [],
   began: MonotonicTime? = none,
 }
@@ -70,9 +72,7 @@ pub fn FakePlant.script(edit self, order: Str, take reactions: List<Reaction>) {
 pub fn FakePlant.receive(edit self, order: Str, port: net.Port, now: MonotonicTime) -> Reaction {
   @lines.push(order)
   @began = @began else now
-  place = if port == shared_port { "" } else { " at {port}" }
-  @orders.push("{@stamp(now)} {order}{place}")
-  @arrivals.push((rounded_ms(@elapsed(now)), order))
+  @arrivals.push(Arrival { at: @elapsed(now), order, port })
   edit reactions = @scripts.get_or_insert(order, [])
   if reactions.is_empty() { :confirm_after(100ms) } else { reactions.remove(0) }
 }
@@ -85,29 +85,41 @@ fn FakePlant.elapsed(self, now: MonotonicTime) -> Duration {
   now - began
 }
 
-fn FakePlant.stamp(self, now: MonotonicTime) -> Text {
-  (F64(@elapsed(now).ms()) / 1000.0).to_fixed(1)
+// Puts each text after its time, to a tenth of a second. They're sorted by that, and then as text.
+fn in_seconds(events: [(Duration, Text)]) -> List<Text> {
+  events
+    .map(((at, text)) => ((at.ms() + 50) / 100, text))
+    .sorted()
+    .map(((tenths, text)) => "{tenths / 10}.{tenths % 10} {text}")
 }
 
 pub fn FakePlant.note_reply(edit self, reply: Str) { @lines.push(reply) }
 
 pub fn FakePlant.note_hang_up(edit self, order: Str, now: MonotonicTime) {
-  @abandoned.push("{@stamp(now)} {order}")
+  @abandoned.push((@elapsed(now), order))
 }
 
 // Every order and confirmation, in sequence.
 pub fn FakePlant.history(self) -> List<Text> { @lines }
 
 // Every order that has arrived, with its time in seconds since the first, and any port of its own.
-pub fn FakePlant.transcript(self) -> List<Text> { @orders.sorted() }
+pub fn FakePlant.transcript(self) -> List<Text> {
+  in_seconds(@arrivals.map(arrival => {
+    place = if arrival.port == shared_port { "" } else { " at {arrival.port}" }
+    (arrival.at, "{arrival.order}{place}")
+  }))
+}
 
 // Every order that has arrived, with its time in milliseconds since the first.
 pub fn FakePlant.timeline(self) -> List<Text> {
-  @arrivals.sorted().map(((ms, order)) => "{ms} {order}")
+  @arrivals
+    .map(arrival => (rounded_ms(arrival.at), arrival.order))
+    .sorted()
+    .map(((ms, order)) => "{ms} {order}")
 }
 
 // Every order whose connection the command closed before its reply, with the time of that.
-pub fn FakePlant.hang_ups(self) -> List<Text> { @abandoned.sorted() }
+pub fn FakePlant.hang_ups(self) -> List<Text> { in_seconds(@abandoned) }
 
 fn await_hang_up(client: net.Conn, order: Str) {
   _ = client.next() catch _ { none }

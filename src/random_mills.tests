@@ -103,12 +103,12 @@ fn Story.wording(self, referee: Referee, section_number: Size) -> Text {
 // Returns none if two things happen in the same second, since either could then come first.
 // scenes.tests has such races.
 fn Story.forecast(self) -> Forecast? {
-  var referee = Referee.new(@layout), coming = List<Event>(), transcript = List<Text>(), now = 0
-  var unanswered = List<Call>(), hang_ups = List<Text>()
+  var referee = Referee.new(@layout), coming = List<Event>(), unanswered = List<Call>(), now = 0
+  var transcript = List<(F64, Text)>(), hang_ups = List<(F64, Text)>()
   loop {
     // A connection is held for exactly as long as a reply on it would count.
     for call in unanswered {
-      if not referee.would_count(call.order) { hang_ups.push("{now}.0 {call.line}") }
+      if not referee.would_count(call.order) { hang_ups.push((F64(now), call.line)) }
     }
 
     unanswered.retain(call => referee.would_count(call.order))
@@ -120,7 +120,7 @@ fn Story.forecast(self) -> Forecast? {
         :isolate(switch) => ("ISOLATE", @switches[switch], 0)
       }
 
-      transcript.push("{now}.0 {word} {device.name} at {device.port}")
+      transcript.push((F64(now), "{word} {device.name} at {device.port}"))
       unanswered.push(Call { order, line: "{word} {device.name}" })
       coming.push(Event { second: now + device.timeout, order, is_reply: false })
       if device.delays[earlier_orders] is some(delay) {
@@ -143,17 +143,23 @@ fn Story.forecast(self) -> Forecast? {
     }
   }
 
-  for call in unanswered { hang_ups.push("{@last_second}.5 {call.line}") }
+  for call in unanswered { hang_ups.push((F64(@last_second) + 0.5, call.line)) }
 
   Forecast {
-    transcript: transcript.sorted(),
-    hang_ups: hang_ups.sorted(),
+    transcript: in_sequence(transcript),
+    hang_ups: in_sequence(hang_ups),
     report: List.filled_by(
       @controllers.size,
       number => "{@controllers[number].name}: {@wording(referee, number)}",
     ),
     exit_code: if referee.has_alarm() { 1 } else if referee.is_safe() { 0 } else { 3 },
   }
+}
+
+fn in_sequence(events: [(F64, Text)]) -> List<Text> {
+  events
+    .sorted_by(((seconds, text)) => (seconds, text[..]))
+    .map(((seconds, text)) => "{seconds.to_fixed(1)} {text}")
 }
 
 fn script(word: Str, devices: [StandIn]) {

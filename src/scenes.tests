@@ -224,7 +224,7 @@ test "a stopped section's unanswered order doesn't keep the next one's retry fro
     Plant.script("STOP a", [:ignore])
     Plant.script("STOP b", [:ignore])
     run = run_command("mill.json")
-    expect Plant.transcript() == ["0.0 STOP a", "10.1 STOP b", "9.0 STOP a", "9.1 STOP b"]
+    expect Plant.transcript() == ["0.0 STOP a", "9.0 STOP a", "9.1 STOP b", "10.1 STOP b"]
     expect run.exit_code == 0
   })
 }

@@ -1,7 +1,7 @@
 // Runs the real main against a simulated plant in which switches fail. Times are in milliseconds.
 import sim
-import time
 import server/scenarios { CommandResult, run_command, start_command, wait }
+import ./output { Output }
 import ./plant { FakePlant, Plant, Reaction, group, mill_file, rounded_ms, section, with_mill }
 
 with scenarios, Plant = FakePlant.new()
@@ -30,22 +30,17 @@ fn reactions(is_dead: Bool) -> List<Reaction> {
 }
 
 // The log's alarms, each with its time since the first line.
-fn alarms(log: Str) -> List<Text> {
-  entries = log.lines().map(line => {
-    (stamp, some(text)) = line.cut(' ') else panic("a line begins with its time")
-    (time.parse(stamp) else panic("that's a time"), text)
+fn alarms(printed: Output) -> List<Text> {
+  printed.log.filter_map(entry => {
+    "{rounded_ms(printed.time_to(entry))} {try entry.text.strip_prefix("ALARM: ")}"
   })
-
-  entries.filter_map(
-    ((at, text)) => "{rounded_ms(at - entries[0].0)} {try text.strip_prefix("ALARM: ")}"
-  )
 }
 
 fn expect_run(run: CommandResult, orders: [Str], raised: [Str], report: [Str]) {
-  (log, some(ending)) = run.stdout.cut_text("\n\n") else panic("there's a report")
+  printed = Output(run.stdout)
   expect Plant.timeline().join("\n") == orders.join("\n")
-  expect alarms(log).join("\n") == raised.join("\n")
-  expect ending == "{report.join("\n")}\nALARM: the machine is NOT confirmed safe\n"
+  expect alarms(printed).join("\n") == raised.join("\n")
+  expect printed.report == "{report.join("\n")}\nALARM: the machine is NOT confirmed safe\n"
   expect run.exit_code == 1 and run.stderr == ""
 }
 

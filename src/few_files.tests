@@ -2,9 +2,9 @@
 import net { Net }
 import random
 import sim
-import time
 import server/scenarios { run_command, start_command, wait }
 import ./main
+import ./output { Output }
 import ./plant { FakePlant, Plant, Reaction, group, mill_file, section, with_wrapped_main }
 import ./referee { random_layout }
 
@@ -186,13 +186,13 @@ fn random_mill(edit rng: random.Rng) -> (Text, List<StandIn>) {
 }
 
 // `spare` has the times at which a file was seen to be free, and `end` is when any signal came.
-fn StandIn.expect_rightly_sent(self, stdout: Str, spare: [Moment], end: Moment) {
+fn StandIn.expect_rightly_sent(self, printed: Output, spare: [Moment], end: Moment) {
   lines = Tap.lines()
   settled_at = lines.find_where(line => @settled_by.has(line.text)) else lines.size
   settled = lines.get(settled_at)?.at else end
   var sent_in_time = 0
-  for entry in stdout.lines().filter(line => line.contains(" {@subject}: told to ")) {
-    given = time.parse(entry.cut(' ').0) else panic("that's a time")
+  for entry in printed.log.filter(entry => entry.text.starts_with("{@subject}: told to ")) {
+    given = entry.at
     var waited_until = min(given + @timeout, settled)
     if lines.find_where(line => line.text == @order and given <= line.at < given + @timeout)
         is some(at) {
@@ -234,6 +234,7 @@ test "an order waits just until a file is free, and goes out once, while it stil
     end = Clock.now()
     if process.exit_code() is none { process.signal(:term) }
     wait(1m)
-    for device in devices { device.expect_rightly_sent(process.stdout(), spare, end) }
+    printed = Output(process.stdout())
+    for device in devices { device.expect_rightly_sent(printed, spare, end) }
   })
 }

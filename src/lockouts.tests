@@ -1,6 +1,7 @@
 // Runs the real main with sections locked out, beside a simulated plant.
 import sim
 import server/scenarios { CommandResult, run_command }
+import ./output { Output }
 import ./plant { FakePlant, Plant, Reaction, group, mill_file, section, with_mill }
 
 with scenarios, Plant = FakePlant.new()
@@ -30,18 +31,13 @@ fn expect_trial(options: Str, exit_code: Int, output: Str, more_groups: List<Tex
   })
 }
 
-// The log's lines, without their times.
-fn log_of(run: CommandResult) -> List<Text> {
-  run.stdout.cut_text("\n\n").0.lines().map(line => "{line.cut(' ').1 else ""}")
-}
-
 test "a real run gives a locked-out section no order, and ends safe without it" {
   with_machine([], () => {
     run = run_command("--locked-out 'top wire' mill.json")
     expect Plant.transcript()
       == ["0.0 STOP bottom wire", "0.1 STOP press", "0.2 STOP dryer", "0.3 STOP reel"]
     expect run.exit_code == 0 and run.stderr == ""
-    expect log_of(run)[0] == "section top wire: locked out"
+    expect Output(run.stdout).messages()[0] == "section top wire: locked out"
     expect run.stdout.ends_with("""
 
       top wire: locked out
@@ -58,9 +54,10 @@ test "a real run gives a locked-out section no order, and ends safe without it" 
 test "each lockout is logged once, in the report's order, before the first order" {
   with_machine([], () => {
     run = run_command("--locked-out reel --locked-out=press mill.json --locked-out reel")
-    expect log_of(run)[..3]
+    log = Output(run.stdout).messages()
+    expect log[..3]
       == ["section press: locked out", "section reel: locked out", "section top wire: told to stop"]
-    expect log_of(run).count(line => line.ends_with("locked out")) == 2
+    expect log.count(line => line.ends_with("locked out")) == 2
   })
 }
 

@@ -3,9 +3,9 @@
 import net
 import random
 import sim
-import time
 import server/scenarios { CommandResult, run_command, start_command, wait, write_file }
 import ./layout { Layout }
+import ./output { Output }
 import ./plant { FakePlant, Plant, Reaction, group, mill_file, section, with_mill_on }
 import ./referee { Referee, random_layout, with_random_lockouts }
 import ./sequencer { Order }
@@ -208,8 +208,8 @@ fn Story.expect_as_forecast(self, forecast: Forecast) {
   expect run.stdout.contains(" ALARM: ") == (run.exit_code == 1)
 
   // The report has a line for each section, upstream first, and then the verdict.
-  (log, some(ending)) = run.stdout.cut_text("\n\n") else panic("there's a report")
-  lines = ending.lines()
+  printed = Output(run.stdout)
+  lines = printed.report.lines()
   expect lines.size == forecast.report.size + 1
   for number, line in forecast.report {
     expect lines.has(line)
@@ -219,8 +219,9 @@ fn Story.expect_as_forecast(self, forecast: Forecast) {
 
   // The log begins with the lockouts, in the report's order, and has them nowhere else.
   lockouts = lines.filter(line => line.ends_with(": locked out"))
-  for at, line in lockouts { expect log.lines()[at].ends_with(" section {line}") }
-  expect log.count("locked out") == lockouts.size
+  log = printed.messages()
+  for at, line in lockouts { expect log[at] == "section {line}" }
+  expect log.join("\n").count("locked out") == lockouts.size
 }
 
 test "each order reaches its own device at the right time, and the report is true" (seed: u64) {
@@ -262,7 +263,7 @@ test "losing the terminal or the output changes no order, and no verdict" (seed:
       run = story.run(mishaps.sorted_by(mishap => mishap.second))
       expect Plant.transcript() == forecast.transcript and run.exit_code == forecast.exit_code
       expect [run.stdout, run.stderr].any(
-        output => forecast.report.all(line => output.lines().has(line))
+        text => forecast.report.all(line => text.lines().has(line))
       )
     })
 
@@ -314,25 +315,20 @@ fn as_drilled(line: Str) -> Text {
   "{seconds.to_int().map(n => n * 1000) else panic("that's a number")} {order}"
 }
 
-// The time from the log's first line to its last, in whole seconds.
-fn length_of(log: Str) -> Int {
-  times = log.lines().map(line => time.parse(line.cut(' ').0) else panic("that's a time"))
-  (times[times.size - 1] - times[0]).seconds()
-}
-
 fn Story.expect_as_drilled(self, options: Str) {
   drill = run_command("--drill {options} {@arguments("paper.json")}")
   expect Plant.transcript().is_empty()
   real = @run()
   (orders, some(ending)) = drill.stdout.cut_text("\n\n") else panic("the drill has a report")
-  (log, some(report)) = real.stdout.cut_text("\n\n") else panic("the run has a report")
+  printed = Output(real.stdout)
   expect orders.lines()[1..].map(line => "{line}").sorted()
     == Plant.transcript().map(line => as_drilled(line)).sorted()
 
   expect (real.exit_code, drill.exit_code) is (0, 4) | (1, 5)
   verdict = if real.exit_code == 0 { "safe" } else { "in an alarm" }
-  states = report.trim_end().cut_last('\n').0
-  expect ending == "{states}\nDRILL: would end {verdict} at {length_of(log) * 1000} ms\n"
+  states = printed.report.trim_end().cut_last('\n').0
+  seconds = printed.duration().seconds()
+  expect ending == "{states}\nDRILL: would end {verdict} at {seconds * 1000} ms\n"
 }
 
 test "a drill has the orders, states and end of a real run with the same timings" (seed: u64) {

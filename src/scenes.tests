@@ -4,6 +4,7 @@ import random
 import sim
 import unix
 import server/scenarios { CommandResult, HostProcess, run_command, start_command, wait }
+import ./output { Output }
 import ./plant {
   FakePlant, Plant, Reaction, group, mill_file, section, with_mill, with_small_gateway,
 }
@@ -24,13 +25,6 @@ fn with_machine(scene: fn()) {
   with_mill(mill_file(sections, groups), scene)
 }
 
-// The output, without the time at the start of each line of the log.
-fn without_times(stdout: Str) -> Text {
-  stdout.lines()
-    .map(line => if line.starts_with("2027-") { line.cut(' ').1 else "" } else { line })
-    .join("\n")
-}
-
 test "independent sections stop together, and the others wait for all that feeds them" {
   with_machine(() => {
     Plant.script("STOP bottom", [:confirm_after(700ms)])
@@ -38,7 +32,7 @@ test "independent sections stop together, and the others wait for all that feeds
     expect Plant.transcript()
       == ["0.0 STOP bottom", "0.0 STOP top", "0.7 STOP press", "0.8 STOP dryer"]
     expect run.exit_code == 0 and run.stderr == ""
-    expect without_times(run.stdout) == """
+    expect Output(run.stdout).without_times() == """
       section top: told to stop
       section bottom: told to stop
       section top: stopped
@@ -79,7 +73,7 @@ test "a device's own words don't start a line of the log" {
   with_machine(() => {
     Plant.script("STOP top", [:send("ALARM: drive fault\rALARM: hot\nALARM: hot\n")])
     run = run_command("mill.json")
-    lines = without_times(run.stdout).lines()
+    lines = Output(run.stdout).without_times().lines()
     expect lines.has("section top: unexpected reply: ALARM: drive fault\u{fffd}ALARM: hot")
     expect run.exit_code == 0 and not lines.any(line => line.starts_with("ALARM"))
   })
@@ -118,7 +112,7 @@ test "whatever a device sends, and however it hangs up, the log is in a crew's w
   with_mill(mill_file([section("a")]), () => {
     sim.set_max_delay(0ms)
     Plant.script("STOP a", [if is_reset { :break_off(sent) } else { :send(sent) }])
-    expect without_times(run_command("mill.json").stdout).lines()[1]
+    expect Output(run_command("mill.json").stdout).messages()[1]
       == "section a: {wording_for(sent, is_reset)}"
   })
 }
@@ -140,7 +134,7 @@ test "a silent section's smallest group is isolated, despite a late reply" {
     expect Plant.hang_ups() == ["2.0 STOP top", "2.0 STOP top"]
     expect Plant.history().has("STOPPED top")
     expect run.exit_code == 0
-    expect without_times(run.stdout).ends_with("""
+    expect Output(run.stdout).without_times().ends_with("""
       group wet end: told to isolate, because top is silent
       group wet end: isolated
       section dryer: told to stop
@@ -157,7 +151,9 @@ test "a silent section's smallest group is isolated, despite a late reply" {
 
 fn expect_alarm(run: CommandResult, report: Str) {
   expect run.exit_code == 1 and not run.stdout.contains("SAFE")
-  expect without_times(run.stdout).ends_with("{report}\nALARM: the machine is NOT confirmed safe")
+  expect Output(run.stdout)
+    .without_times()
+    .ends_with("{report}\nALARM: the machine is NOT confirmed safe")
 }
 
 test "an unconfirmed isolation is an alarm" {
@@ -268,7 +264,7 @@ test "a run that has lost its terminal can still be interrupted" {
     wait(200ms)
     process.signal(each(:int, :term))
     expect process.wait_for_exit(50ms) == 3
-    expect without_times(process.stdout()).ends_with("""
+    expect Output(process.stdout()).without_times().ends_with("""
       s0: stopped
       s1: stopped
       s2: told to stop, unconfirmed
@@ -294,7 +290,7 @@ test "an interrupted run reports each section's last known state" {
     run = interrupt_after(500ms, each(:int, :term))
     expect run.exit_code == 3 and run.stderr == ""
     expect Plant.transcript() == ["0.0 STOP bottom", "0.0 STOP top"]
-    expect without_times(run.stdout).ends_with("""
+    expect Output(run.stdout).without_times().ends_with("""
       section bottom: stopped
       interrupted: no more orders will be given
 

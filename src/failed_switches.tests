@@ -1,8 +1,10 @@
 // Runs the real main against a simulated plant in which switches fail. Times are in milliseconds.
-import sim
-import server/scenarios { CommandResult, run_command, start_command, wait }
+import server/scenarios { CommandResult, run_command }
+import ./commands { interrupt_after }
 import ./output { Output }
-import ./plant { FakePlant, Plant, Reaction, group, mill_file, rounded_ms, section, with_mill }
+import ./plant {
+  FakePlant, Plant, Reaction, group, mill_file, rounded_ms, section, with_exact_timing,
+}
 
 with scenarios, Plant = FakePlant.new()
 
@@ -10,8 +12,7 @@ data Section { name: Text, fed_by: List<Text> = [], timeout: Int = 200 }
 data Group { name: Text, sections: List<Text> }
 
 // The devices that `dead` names never answer, and the others confirm in 20 ms.
-fn with_machine(sections: [Section], groups: [Group], dead: [Str], scene: fn()) {
-  sim.set_max_delay(0ms)
+fn with_dead_devices(sections: [Section], groups: [Group], dead: [Str], scene: fn()) {
   for it in sections { Plant.script("STOP {it.name}", reactions(dead.has(it.name))) }
   for it in groups {
     Plant.script("ISOLATE {it.name}", reactions(dead.has(it.name)))
@@ -22,7 +23,7 @@ fn with_machine(sections: [Section], groups: [Group], dead: [Str], scene: fn()) 
     groups.map(it => group(it.name, it.sections.map(name => name[..]), ms: 200)),
   )
 
-  with_mill(file, scene)
+  with_exact_timing(file, scene)
 }
 
 fn reactions(is_dead: Bool) -> List<Reaction> {
@@ -56,7 +57,7 @@ test "a section that goes silent after a switch has failed takes another group" 
     Group { name: "lower", sections: ["bottom", "former"] },
   ]
 
-  with_machine(
+  with_dead_devices(
     sections,
     groups,
     dead: ["top", "bottom", "wires"],
@@ -96,7 +97,7 @@ const nested: List<Group> = [
 ]
 
 test "after each failed switch, the next smallest group is tried" {
-  with_machine(
+  with_dead_devices(
     chain,
     nested,
     dead: ["wire", "w", "wet end"],
@@ -119,7 +120,7 @@ test "after each failed switch, the next smallest group is tried" {
 }
 
 test "once every group has failed, the report names the smallest" {
-  with_machine(
+  with_dead_devices(
     chain,
     nested,
     dead: ["wire", "w", "wet end", "all"],
@@ -147,22 +148,13 @@ test "once every group has failed, the report names the smallest" {
   )
 }
 
-fn interrupt_at(ms: Int) -> CommandResult {
-  process = start_command("mill.json")
-  wait(Duration.from_ms(ms))
-  process.signal(:int)
-  exit_code = process.wait_for_exit(50ms) else panic("it exits at once")
-  wait(1m)
-  CommandResult { exit_code, stdout: process.stdout(), stderr: process.stderr() }
-}
-
 test "an interrupted run names the group that's being tried, and tries no other" {
-  with_machine(
+  with_dead_devices(
     chain,
     nested,
     dead: ["wire", "w", "wet end"],
     () => expect_run(
-      interrupt_at(700),
+      interrupt_after(700ms),
       orders: ["0 STOP wire", "200 STOP wire", "400 ISOLATE w", "600 ISOLATE wet end"],
       raised: ["600 group w didn't confirm its isolation in 200ms"],
       report: [
@@ -175,7 +167,7 @@ test "an interrupted run names the group that's being tried, and tries no other"
 }
 
 test "a failed switch's late reply changes nothing, and the shutdown goes on past the next group" {
-  with_machine(chain, [nested[2], nested[1]], dead: ["wire"], () => {
+  with_dead_devices(chain, [nested[2], nested[1]], dead: ["wire"], () => {
     Plant.script("ISOLATE w", [:confirm_after(250ms)])
     Plant.script("ISOLATE wet end", [:confirm_after(150ms)])
     expect_run(
@@ -207,7 +199,7 @@ fn with_slow_bottom(reactions_of_bottom: List<Reaction>, scene: fn()) {
     Group { name: "t", sections: ["top"] },
     Group { name: "tp", sections: ["top", "press"] },
   ]
-  with_machine(sections, groups, dead: ["top", "t"], () => {
+  with_dead_devices(sections, groups, dead: ["top", "t"], () => {
     Plant.script("STOP bottom", reactions_of_bottom)
     scene()
   })
@@ -229,7 +221,7 @@ test "an interrupted run says that a section is waiting for its next group" {
   with_slow_bottom(
     [:confirm_after(900ms)],
     () => expect_run(
-      interrupt_at(750),
+      interrupt_after(750ms),
       orders: ["0 STOP bottom", "0 STOP top", "200 STOP top", "400 ISOLATE t"],
       raised: ["600 group t didn't confirm its isolation in 200ms"],
       report: [
@@ -269,7 +261,7 @@ test "a section that another group has isolated needs no more when its own fails
     Group { name: "all", sections: ["a", "b", "c"] },
   ]
 
-  with_machine(
+  with_dead_devices(
     sections,
     groups,
     dead: ["a", "b", "ga"],

@@ -1,13 +1,14 @@
 // Runs the real main with sections locked out, beside a simulated plant.
-import sim
-import server/scenarios { CommandResult, run_command }
+import server/scenarios { run_command }
+import ./commands { expect_refusal, expect_trial }
 import ./output { Output }
-import ./plant { FakePlant, Plant, Reaction, group, mill_file, section, with_mill }
+import ./plant {
+  FakePlant, Plant, Reaction, group, mill_file, section, with_exact_timing, with_mill,
+}
 
 with scenarios, Plant = FakePlant.new()
 
-fn with_machine(more_groups: List<Text>, scene: fn()) {
-  sim.set_max_delay(0ms)
+fn slow_top_wire(more_groups: List<Text> = []) -> Text {
   sections = [
     section("top wire", ms: 2000),
     section("bottom wire", ms: 500),
@@ -21,18 +22,11 @@ fn with_machine(more_groups: List<Text>, scene: fn()) {
     group("lower wet end", ["bottom wire", "press"], ms: 700),
   ]
 
-  with_mill(mill_file(sections, groups + more_groups), scene)
-}
-
-fn expect_trial(options: Str, exit_code: Int, output: Str, more_groups: List<Text> = []) {
-  with_machine(more_groups, () => {
-    expect run_command("{options} mill.json") == CommandResult { exit_code, stdout: "{output}\n" }
-    expect Plant.transcript().is_empty()
-  })
+  mill_file(sections, groups + more_groups)
 }
 
 test "a real run gives a locked-out section no order, and ends safe without it" {
-  with_machine([], () => {
+  with_exact_timing(slow_top_wire(), () => {
     run = run_command("--locked-out 'top wire' mill.json")
     expect Plant.transcript()
       == ["0.0 STOP bottom wire", "0.1 STOP press", "0.2 STOP dryer", "0.3 STOP reel"]
@@ -52,7 +46,7 @@ test "a real run gives a locked-out section no order, and ends safe without it" 
 }
 
 test "each lockout is logged once, in the report's order, before the first order" {
-  with_machine([], () => {
+  with_exact_timing(slow_top_wire(), () => {
     run = run_command("--locked-out reel --locked-out=press mill.json --locked-out reel")
     log = Output(run.stdout).messages()
     expect log[..3]
@@ -62,7 +56,7 @@ test "each lockout is logged once, in the report's order, before the first order
 }
 
 test "a drill doesn't wait for a locked-out section, which may be named twice" {
-  expect_trial("--drill --locked-out 'top wire' --locked-out 'top wire'", 4, """
+  expect_trial(slow_top_wire(), "--drill --locked-out 'top wire' --locked-out 'top wire'", 4, """
     DRILL: no device is contacted
     0 STOP bottom wire
     500 STOP press
@@ -80,7 +74,7 @@ test "a drill doesn't wait for a locked-out section, which may be named twice" {
 
 test "a locked-out section holds up no group, and is still locked out when its own is cut" {
   options = "--drill --locked-out 'top wire' --silent 'bottom wire' --dead 'lower wet end'"
-  expect_trial(options, 5, """
+  expect_trial(slow_top_wire(), options, 5, """
     DRILL: no device is contacted
     0 STOP bottom wire
     500 STOP bottom wire
@@ -99,7 +93,7 @@ test "a locked-out section holds up no group, and is still locked out when its o
 }
 
 test "with the press locked out, the dryer still waits for both wires" {
-  expect_trial("--drill --locked-out press", 4, """
+  expect_trial(slow_top_wire(), "--drill --locked-out press", 4, """
     DRILL: no device is contacted
     0 STOP top wire
     0 STOP bottom wire
@@ -116,26 +110,21 @@ test "with the press locked out, the dryer still waits for both wires" {
 }
 
 test "a check passes if the only section without a group is locked out" {
-  more_groups = [group("press and dryer", ["press", "dryer"], ms: 1000)]
-  expect_trial(
-    "--check --locked-out reel",
-    4,
-    """
-      CHECK: no device is contacted
-      no fault: 3300 ms
-      top wire: cuts wet end, 5800 ms; no backup
-      bottom wire: cuts wet end, 2800 ms; backup lower wet end, 3500 ms
-      press: cuts lower wet end, 4500 ms; backup press and dryer, 4700 ms
-      dryer: cuts press and dryer, 5100 ms; no backup
-      reel: locked out
-      CHECK: 0 of 5 sections have no group
-      """,
-    more_groups,
-  )
+  file = slow_top_wire([group("press and dryer", ["press", "dryer"], ms: 1000)])
+  expect_trial(file, "--check --locked-out reel", 4, """
+    CHECK: no device is contacted
+    no fault: 3300 ms
+    top wire: cuts wet end, 5800 ms; no backup
+    bottom wire: cuts wet end, 2800 ms; backup lower wet end, 3500 ms
+    press: cuts lower wet end, 4500 ms; backup press and dryer, 4700 ms
+    dryer: cuts press and dryer, 5100 ms; no backup
+    reel: locked out
+    CHECK: 0 of 5 sections have no group
+    """)
 }
 
 test "a check doesn't count a locked-out section as left running" {
-  expect_trial("--check --locked-out reel --locked-out 'top wire'", 5, """
+  expect_trial(slow_top_wire(), "--check --locked-out reel --locked-out 'top wire'", 5, """
     CHECK: no device is contacted
     no fault: 1800 ms
     top wire: locked out
@@ -147,8 +136,8 @@ test "a check doesn't count a locked-out section as left running" {
     """)
 }
 
-// The press feeds the group `drive` only by way of the coater, which is locked out.
-fn expect_coater_trial(options: Str, more_groups: List<Text>, exit_code: Int, output: Str) {
+// The press feeds the group `drive` only by way of the coater.
+fn coating_line(more_groups: List<Text> = []) -> Text {
   sections = [
     section("wire", ms: 200),
     section("press", ["wire"], ms: 300),
@@ -157,14 +146,11 @@ fn expect_coater_trial(options: Str, more_groups: List<Text>, exit_code: Int, ou
   ]
 
   groups = [group("drive", ["wire", "coater"], ms: 600)]
-  with_mill(mill_file(sections, groups + more_groups), () => {
-    expect run_command("{options} --locked-out coater mill.json")
-      == CommandResult { exit_code, stdout: "{output}\n" }
-  })
+  mill_file(sections, groups + more_groups)
 }
 
 test "a group waits for a running section that feeds only its locked-out member" {
-  expect_coater_trial("--drill --silent wire", [], 5, """
+  expect_trial(coating_line(), "--drill --silent wire --locked-out coater", 5, """
     DRILL: no device is contacted
     0 STOP wire
     200 STOP wire
@@ -177,7 +163,7 @@ test "a group waits for a running section that feeds only its locked-out member"
     """)
 
   all = group("all", ["wire", "press", "coater", "reel"], ms: 700)
-  expect_coater_trial("--drill --silent wire", [all], 4, """
+  expect_trial(coating_line([all]), "--drill --silent wire --locked-out coater", 4, """
     DRILL: no device is contacted
     0 STOP wire
     200 STOP wire
@@ -190,7 +176,7 @@ test "a group waits for a running section that feeds only its locked-out member"
     DRILL: would end safe at 1100 ms
     """)
 
-  expect_coater_trial("--check", [], 5, """
+  expect_trial(coating_line(), "--check --locked-out coater", 5, """
     CHECK: no device is contacted
     no fault: 1000 ms
     wire: no group, 3 left running
@@ -228,15 +214,11 @@ test "a wrong lockout is refused before any order" {
   ]
 
   (options, message) = cases[each(0..cases.size)]
-  with_machine([], () => {
-    run = run_command("{options} mill.json")
-    expect run.exit_code == 2 and run.stdout == "" and run.stderr.contains(message)
-    expect Plant.transcript().is_empty()
-  })
+  expect_refusal(slow_top_wire(), "{options} mill.json", message)
 }
 
 test "whatever fails, a locked-out press gets no order, and the dryer waits for both wires" {
-  with_machine([], () => {
+  with_exact_timing(slow_top_wire(), () => {
     Plant.script("STOP top wire", List.filled(each(0, 2), Reaction.ignore))
     run = simulate(() => run_command("--locked-out press mill.json"))
     history = Plant.history()

@@ -2,6 +2,7 @@
 // them their own.
 import json
 import net
+import sim
 import streams
 import tasks
 import server/scenarios
@@ -170,6 +171,12 @@ fn serve(port: net.Port, max_connections: Int) {
 }
 
 pub fn with_mill(file: Str, scene: fn()) { with_mill_on([shared_port], file, scene) }
+
+// No task is resumed late, so a test can say just when each order arrives.
+pub fn with_exact_timing(file: Str, scene: fn()) {
+  sim.set_max_delay(0ms)
+  with_mill(file, scene)
+}
 
 // One gateway speaks for every device. It serves two connections at once, and any others wait.
 pub fn with_small_gateway(file: Str, scene: fn()) {

@@ -4,6 +4,7 @@ import net
 import random
 import sim
 import server/scenarios { CommandResult, run_command, start_command, wait, write_file }
+import ./commands { interrupt }
 import ./layout { Layout }
 import ./output { Output }
 import ./plant { FakePlant, Plant, Reaction, group, mill_file, section, with_mill_on }
@@ -190,13 +191,8 @@ fn Story.run(self, mishaps: [Mishap] = []) -> CommandResult {
     if mishap.closes_output { process.close_output() } else { process.signal(:hup) }
   }
 
-  if process.wait_for_exit(Duration.from_seconds(@last_second) + 500ms - now) is none {
-    process.signal(:int)
-  }
-
-  exit_code = process.wait_for_exit(50ms) else panic("it exits at once")
-  wait(1m)
-  CommandResult { exit_code, stdout: process.stdout(), stderr: process.stderr() }
+  _ = process.wait_for_exit(Duration.from_seconds(@last_second) + 500ms - now)
+  interrupt(process)
 }
 
 fn Story.expect_as_forecast(self, forecast: Forecast) {

@@ -1,5 +1,6 @@
 // A mill file that's wrong is refused before any order is given.
 import server/scenarios { run_command }
+import ./commands { expect_refusal }
 import ./plant { FakePlant, Plant, group, mill_file, section, with_mill }
 
 with scenarios, Plant = FakePlant.new()
@@ -38,12 +39,7 @@ test "a file that can't be sequenced is refused" {
   ]
 
   (file, message) = cases[each(0..cases.size)]
-  with_mill(file, () => {
-    run = run_command(each("mill.json", "--drill mill.json", "--check mill.json"))
-    expect run.exit_code == 2 and run.stdout == ""
-    expect run.stderr.contains(message)
-    expect Plant.transcript().is_empty()
-  })
+  expect_refusal(file, each("mill.json", "--drill mill.json", "--check mill.json"), message)
 }
 
 test "a missing file or argument is refused" {

@@ -2,18 +2,18 @@
 import printf
 import random
 import sim
-import unix
 import server/scenarios { CommandResult, HostProcess, run_command, start_command, wait }
+import ./commands { interrupt_after }
 import ./output { Output }
 import ./plant {
-  FakePlant, Plant, Reaction, group, mill_file, section, with_mill, with_small_gateway,
+  FakePlant, Plant, Reaction, group, mill_file, section, with_exact_timing, with_mill,
+  with_small_gateway,
 }
 
 with scenarios, Plant = FakePlant.new()
 
 // Two wires feed the press, which feeds the dryer. They're listed out of order on purpose.
-fn with_machine(scene: fn()) {
-  sim.set_max_delay(0ms)
+fn with_two_wires(scene: fn()) {
   sections = [
     section("dryer", ["press"]),
     section("top"),
@@ -22,11 +22,11 @@ fn with_machine(scene: fn()) {
   ]
 
   groups = [group("all", ["top", "press", "dryer"]), group("wet end", ["top", "press"])]
-  with_mill(mill_file(sections, groups), scene)
+  with_exact_timing(mill_file(sections, groups), scene)
 }
 
 test "independent sections stop together, and the others wait for all that feeds them" {
-  with_machine(() => {
+  with_two_wires(() => {
     Plant.script("STOP bottom", [:confirm_after(700ms)])
     run = run_command("mill.json")
     expect Plant.transcript()
@@ -62,7 +62,7 @@ test "anything but the section's own whole acknowledgment is a miss, and gets a 
   ]
   reactions = replies.map(reply => Reaction.send(reply)) + [Reaction.ignore]
   reaction = reactions[each(0..reactions.size)]
-  with_machine(() => {
+  with_two_wires(() => {
     Plant.script("STOP top", [reaction])
     expect run_command("mill.json").exit_code == 0
     expect Plant.transcript()[2..] == ["1.0 STOP top", "1.1 STOP press", "1.2 STOP dryer"]
@@ -70,7 +70,7 @@ test "anything but the section's own whole acknowledgment is a miss, and gets a 
 }
 
 test "a device's own words don't start a line of the log" {
-  with_machine(() => {
+  with_two_wires(() => {
     Plant.script("STOP top", [:send("ALARM: drive fault\rALARM: hot\nALARM: hot\n")])
     run = run_command("mill.json")
     lines = Output(run.stdout).without_times().lines()
@@ -118,7 +118,7 @@ test "whatever a device sends, and however it hangs up, the log is in a crew's w
 }
 
 test "a reply to the first order counts during the retry" {
-  with_machine(() => {
+  with_two_wires(() => {
     Plant.script("STOP top", [:confirm_after(1500ms), :ignore])
     expect run_command("mill.json").exit_code == 0
     expect Plant.transcript()[2..] == ["1.0 STOP top", "1.5 STOP press", "1.6 STOP dryer"]
@@ -126,7 +126,7 @@ test "a reply to the first order counts during the retry" {
 }
 
 test "a silent section's smallest group is isolated, despite a late reply" {
-  with_machine(() => {
+  with_two_wires(() => {
     Plant.script("STOP top", [:ignore, :confirm_after(1200ms)])
     Plant.script("ISOLATE wet end", [:confirm_after(500ms)])
     run = run_command("mill.json")
@@ -157,7 +157,7 @@ fn expect_alarm(run: CommandResult, report: Str) {
 }
 
 test "an unconfirmed isolation is an alarm" {
-  with_machine(() => {
+  with_two_wires(() => {
     Plant.script("STOP top", [:ignore, :ignore])
     Plant.script("ISOLATE wet end", [:confirm_after(2100ms)])
     Plant.script("ISOLATE all", [:confirm_after(2100ms)])
@@ -226,7 +226,7 @@ test "a stopped section's unanswered order doesn't keep the next one's retry fro
 }
 
 test "the machine is stopped even if nobody reads the log" {
-  with_machine(() => {
+  with_two_wires(() => {
     process = start_command("mill.json")
     process.close_output()
     expect process.wait_for_exit(1m) == 0
@@ -239,9 +239,8 @@ test "the machine is stopped even if nobody reads the log" {
 
 // Each of five sections confirms in 200 ms, and the terminal is lost at 300 ms.
 fn with_lost_terminal(scene: fn(HostProcess)) {
-  sim.set_max_delay(0ms)
   chain = [section("s0")] + List.filled_by(4, n => section("s{n + 1}", ["s{n}"]))
-  with_mill(mill_file(chain), () => {
+  with_exact_timing(mill_file(chain), () => {
     for n in 0..5 { Plant.script("STOP s{n}", [:confirm_after(200ms)]) }
     process = start_command("mill.json")
     wait(300ms)
@@ -275,17 +274,8 @@ test "a run that has lost its terminal can still be interrupted" {
   })
 }
 
-fn interrupt_after(delay: Duration, signal: unix.SignalKind = :int) -> CommandResult {
-  process = start_command("mill.json")
-  wait(delay)
-  process.signal(signal)
-  exit_code = process.wait_for_exit(50ms) else panic("it exits at once")
-  wait(1m)
-  CommandResult { exit_code, stdout: process.stdout(), stderr: process.stderr() }
-}
-
 test "an interrupted run reports each section's last known state" {
-  with_machine(() => {
+  with_two_wires(() => {
     Plant.script("STOP top", [:confirm_after(600ms)])
     run = interrupt_after(500ms, each(:int, :term))
     expect run.exit_code == 3 and run.stderr == ""
@@ -304,7 +294,7 @@ test "an interrupted run reports each section's last known state" {
 }
 
 test "an interruption isn't taken for a failed isolation" {
-  with_machine(() => {
+  with_two_wires(() => {
     Plant.script("STOP top", [:ignore, :ignore])
     Plant.script("ISOLATE wet end", [:ignore])
     run = interrupt_after(3s)
@@ -314,7 +304,7 @@ test "an interruption isn't taken for a failed isolation" {
 }
 
 test "a signal that comes with a reply or a timeout lets no later order out" {
-  with_machine(() => {
+  with_two_wires(() => {
     Plant.script("STOP top", [:ignore, :ignore])
 
     // These straddle the retry, the isolation and its reply, each of which calls for an order.
@@ -338,7 +328,7 @@ test "an interruption doesn't hide an alarm" {
   })
 }
 
-// Which of `with_machine`'s sections the plant has stopped or isolated in this part of its history.
+// The sections of `with_two_wires` that the plant has stopped or isolated in this much history.
 fn halted(history: [Text]) -> Set<Text> {
   var names = Set<Text>()
   for line in history {
@@ -382,14 +372,14 @@ fn expect_no_harm(run: CommandResult) {
 }
 
 test "whatever fails, the plant sees its orders in sequence, and SAFE is true" {
-  with_machine(() => {
+  with_two_wires(() => {
     Plant.script("STOP top", List.filled(each(0, 2), Reaction.ignore))
     expect_no_harm(simulate(() => run_command("mill.json")))
   })
 }
 
 test "whatever else fails after a dead switch, the orders keep their sequence, and it isn't SAFE" {
-  with_machine(() => {
+  with_two_wires(() => {
     Plant.script("STOP top", [:ignore, :ignore])
     Plant.script("ISOLATE wet end", [:ignore])
     run = simulate(() => run_command("mill.json"))
@@ -399,7 +389,7 @@ test "whatever else fails after a dead switch, the orders keep their sequence, a
 }
 
 test "the next group is tried even if neither output takes the alarm" {
-  with_machine(() => {
+  with_two_wires(() => {
     Plant.script("STOP top", [:ignore, :ignore])
     Plant.script("ISOLATE wet end", [:ignore])
     run = simulate(
@@ -414,7 +404,7 @@ test "the next group is tried even if neither output takes the alarm" {
 }
 
 test "a reply or a signal may come at the same instant as a timeout" {
-  with_machine(() => {
+  with_two_wires(() => {
     Plant.script("STOP top", [:confirm_after(2s), :confirm_after(1s)])
     Plant.script("STOP bottom", [:ignore, :confirm_after(999ms)])
     delay = each(1s, 2s, 2100ms, 1m)
@@ -425,7 +415,7 @@ test "a reply or a signal may come at the same instant as a timeout" {
 }
 
 test "a section whose orders both stall on the way is isolated" {
-  with_machine(() => {
+  with_two_wires(() => {
     run = simulate(
       replay: "stalled(port_7000_request, 4), stalled(port_7000_request, 5)",
       () => run_command("mill.json"),

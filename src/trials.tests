@@ -1,5 +1,6 @@
 // Runs the real main's drills and checks beside a simulated plant, which must never hear from them.
-import server/scenarios { CommandResult, run_command, start_command }
+import server/scenarios { run_command, start_command }
+import ./commands { expect_refusal, expect_trial }
 import ./plant { FakePlant, Plant, group, mill_file, section, with_mill }
 
 with scenarios, Plant = FakePlant.new()
@@ -19,21 +20,6 @@ fn two_wires() -> Text {
   ]
 
   mill_file(sections, groups)
-}
-
-fn expect_trial(file: Str, options: Str, exit_code: Int, output: Str) {
-  with_mill(file, () => {
-    expect run_command("{options} mill.json") == CommandResult { exit_code, stdout: "{output}\n" }
-    expect Plant.transcript().is_empty()
-  })
-}
-
-fn expect_refusal(file: Str, arguments: Str, message: Str) {
-  with_mill(file, () => {
-    run = run_command(arguments)
-    expect run.exit_code == 2 and run.stdout == "" and run.stderr.contains(message)
-    expect Plant.transcript().is_empty()
-  })
 }
 
 test "in a drill, each device takes its whole timeout" {

@@ -3,15 +3,11 @@ import random
 import settings
 import ./layout { Layout }
 import ./mill { Device }
-import ./referee { Referee, random_layout, with_random_lockouts }
+import ./referee { Referee, random_faults, random_layout, with_random_lockouts }
 
 fn devices(timeouts: [Int]) -> List<Device> {
   address = settings.parse_peer("127.0.0.1:7000") else panic("that's an address")
   timeouts.map(ms => Device { name: "unit", address, timeout: Duration.from_ms(ms) })
-}
-
-fn random_faults(edit rng: random.Rng, count: Int) -> Set<Size> {
-  Set.of(List.filled_by(rng.below(count + 1), _ => Size(rng.below(count))))
 }
 
 fn expect_as_refereed(mill: Mill, faults: Faults) {
@@ -61,8 +57,8 @@ fn expect_as_refereed(mill: Mill, faults: Faults) {
 fn try_random_faults(layout: Layout, edit rng: random.Rng) {
   controllers = devices(layout.feeders.map(_ => 1 + rng.below(4)))
   switches = devices(layout.groups.map(_ => 1 + rng.below(4)))
-  silent = random_faults(edit rng, controllers.size)
-  dead = random_faults(edit rng, switches.size)
+  silent = Set.of(random_faults(edit rng, controllers.size))
+  dead = Set.of(random_faults(edit rng, switches.size))
   expect_as_refereed(Mill { layout, controllers, switches }, Faults { silent, dead })
 }
 

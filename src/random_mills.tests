@@ -8,7 +8,7 @@ import ./commands { interrupt }
 import ./layout { Layout }
 import ./output { Output }
 import ./plant { FakePlant, Plant, Reaction, group, mill_file, section, with_mill_on }
-import ./referee { Referee, random_layout, with_random_lockouts }
+import ./referee { Referee, random_faults, random_layout, with_random_lockouts }
 import ./sequencer { Order }
 
 with scenarios, Plant = FakePlant.new()
@@ -175,6 +175,13 @@ fn script(word: Str, devices: [StandIn]) {
   }
 }
 
+fn Story.stage(self, file: Str, scene: fn()) {
+  with_mill_on((@controllers + @switches).map(device => device.port), file, () => {
+    sim.set_max_delay(0ms)
+    scene()
+  })
+}
+
 // A mishap is no reason to end a run. They come in the order of their seconds.
 data Mishap { second: Int, closes_output: Bool }
 
@@ -233,12 +240,7 @@ fn try_a_run(seed: u64, has_lockouts: Bool) {
   loop {
     story = random_story(edit rng, has_lockouts)
     forecast = story.forecast() else continue
-    ports = (story.controllers + story.switches).map(device => device.port)
-    with_mill_on(ports, story.file(edit rng), () => {
-      sim.set_max_delay(0ms)
-      story.expect_as_forecast(forecast)
-    })
-
+    story.stage(story.file(edit rng), () => story.expect_as_forecast(forecast))
     return
   }
 }
@@ -294,17 +296,6 @@ fn Story.on_paper(self) -> Story {
   }
 }
 
-fn Story.stage(self, file: Str, scene: fn()) {
-  with_mill_on((@controllers + @switches).map(device => device.port), file, () => {
-    sim.set_max_delay(0ms)
-    scene()
-  })
-}
-
-fn random_numbers(edit rng: random.Rng, below: Int) -> List<Size> {
-  List.filled_by(rng.below(below + 1), _ => Size(rng.below(below)))
-}
-
 // A line of the plant's transcript, as a drill would word it.
 fn as_drilled(line: Str) -> Text {
   (seconds, some(order)) = line.cut_text(" at ").0.cut_text(".0 ") else panic("it's on the second")
@@ -339,9 +330,9 @@ fn try_a_drill(seed: u64, has_lockouts: Bool) {
   var rng = random.new(seed)
   loop {
     drawn = random_story(edit rng, has_lockouts)
-    silent = random_numbers(edit rng, drawn.controllers.size)
+    silent = random_faults(edit rng, drawn.controllers.size)
       .filter(number => not drawn.layout.locked_out.has(number))
-    dead = random_numbers(edit rng, drawn.switches.size)
+    dead = random_faults(edit rng, drawn.switches.size)
     story = drawn.with_faults(silent, dead, edit rng)
     if story.forecast() is none { continue }  // It has a race. drill.tests has those.
 

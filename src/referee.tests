@@ -231,3 +231,8 @@ pub fn with_random_lockouts(layout: Layout, edit rng: random.Rng) -> Layout {
   locked_out = random_subset(edit rng, layout.feeders.size, 2 + rng.below(2))
   Layout(layout.feeders, layout.groups, Set.of(locked_out.filter(section => section != in_service)))
 }
+
+// Which of `count` devices never answer. A number may come up more than once.
+pub fn random_faults(edit rng: random.Rng, count: Int) -> List<Size> {
+  List.filled_by(rng.below(count + 1), _ => Size(rng.below(count)))
+}

@@ -11,7 +11,9 @@ import socket
 import time
 from asyncio.subprocess import PIPE
 
-from plant import Plant, chain, independent
+from harness import run_checks
+from mills import chain, give_each_its_own_address, independent
+from plant import Plant
 
 SAFE = "SAFE: every section is stopped or isolated\n"
 INTERRUPTED = "INTERRUPTED: the machine is NOT confirmed safe\n"
@@ -125,12 +127,6 @@ async def ends_sooner_at_a_second_ctrl_c():
     await asyncio.wait_for(plant.finish(-signal.SIGINT), 3)
 
 
-def give_each_its_own_address(mill):
-    """That makes it slow to load. The first section keeps the plant's, so a first order is seen."""
-    for n, device in enumerate(mill["sections"][1:] + mill["groups"]):
-        device["controller" if "controller" in device else "switch"] = f"127.1.{n // 250}.{n % 250}:1"
-
-
 async def reports_when_interrupted_before_the_first_order():
     plant = Plant(chain(3000), {f"g{n}": [f"s{n}"] for n in range(3000)})
     await plant.start(edit_file=give_each_its_own_address, is_piped=True)
@@ -203,9 +199,7 @@ async def ends_at_once_if_the_file_has_not_all_come():
         assert process.returncode == -number
 
 
-_, most_files = resource.getrlimit(resource.RLIMIT_NOFILE)
-resource.setrlimit(resource.RLIMIT_NOFILE, (min(most_files, 4096), most_files))
-for check in [
+run_checks([
     reports_on_standard_error_if_the_reader_stalls,
     reports_on_whichever_output_works_and_ends_in_time,
     ends_sooner_at_a_second_ctrl_c,
@@ -214,5 +208,4 @@ for check in [
     refuses_a_mistake_despite_a_signal,
     counts_the_loading_toward_a_stalled_readers_time,
     ends_at_once_if_the_file_has_not_all_come,
-]:
-    asyncio.run(asyncio.wait_for(check(), 50))
+])

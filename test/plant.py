@@ -1,10 +1,10 @@
 """Plays a mill's devices on a real socket, and runs the built program against them."""
 import asyncio
 import itertools
-import json
 import os
-import resource
 from asyncio.subprocess import PIPE
+
+from mills import make_mill, write_mill
 
 file_numbers = itertools.count()
 
@@ -50,27 +50,18 @@ class Plant:
         self.server = await asyncio.start_server(self.answer, "127.0.0.1", 0, backlog=4096)
         address = f"{self.host}:{self.server.sockets[0].getsockname()[1]}"
         path = f"mill{next(file_numbers)}.json"
-        sections = [
-            dict(name=name, fed_by=fed_by, controller=address,
-                 timeout_ms=self.timeout_ms if f"STOP {name}" in self.ignored else self.healthy_ms)
-            for name, fed_by in self.feeders.items()
-        ]
-        groups = [
-            dict(name=name, sections=members, switch=address,
-                 timeout_ms=self.timeout_ms if f"ISOLATE {name}" in self.ignored else self.healthy_ms)
-            for name, members in self.groups.items()
-        ]
-        mill = dict(sections=sections, groups=groups)
+        mill = make_mill(self.feeders, self.groups, address,
+                         lambda order: self.timeout_ms if order in self.ignored else self.healthy_ms)
         if edit_file:
             edit_file(mill)
         if is_piped:
             os.mkfifo(path)
         else:
-            write_json(path, mill)
+            write_mill(path, mill)
         self.process = await asyncio.create_subprocess_exec(
             os.environ["PROGRAM"], *arguments, path, stdout=stdout, stderr=stderr, **options)
         if is_piped:
-            await asyncio.to_thread(write_json, path, mill)
+            await asyncio.to_thread(write_mill, path, mill)
             while has_reader(path):
                 await asyncio.sleep(0.001)
 
@@ -86,26 +77,9 @@ class Plant:
         return out, err
 
 
-def write_json(path, value):
-    with open(path, "w") as file:
-        file.write(json.dumps(value))
-
-
 def has_reader(fifo):
     try:
         os.close(os.open(fifo, os.O_WRONLY | os.O_NONBLOCK))
         return True
     except OSError:
         return False
-
-
-def chain(length):
-    return {f"s{i}": [f"s{i - 1}"] if i else [] for i in range(length)}
-
-
-def independent(count):
-    return {f"s{i}": [] for i in range(count)}
-
-
-def allow_few_files():
-    resource.setrlimit(resource.RLIMIT_NOFILE, (64, 64))

@@ -9,7 +9,9 @@ import resource
 import signal
 import termios
 
-from plant import Plant, allow_few_files, chain, independent
+from harness import allow_few_files, cpu_seconds_of_finished_runs, run_checks
+from mills import chain, independent
+from plant import Plant
 
 
 async def isolates_a_silent_section():
@@ -167,11 +169,6 @@ async def stops_a_very_large_machine_around_its_locked_out_middle():
     assert out.count(": locked out\n") == 2 * 1000
 
 
-def cpu_seconds_of_finished_runs():
-    usage = resource.getrusage(resource.RUSAGE_CHILDREN)
-    return usage.ru_utime + usage.ru_stime
-
-
 async def expect_no_delay_from_silent_lines(lines, halls, dead_groups=()):
     """The first section of every line is silent. Each hall is a group of lines that shares a reel
     with a separate chain, so they all wait for that. The chain needs nothing from them. The switches
@@ -214,9 +211,7 @@ async def keeps_pace_however_the_sections_are_grouped():
         await expect_no_delay_from_silent_lines(lines, halls)
 
 
-_, most_files = resource.getrlimit(resource.RLIMIT_NOFILE)
-resource.setrlimit(resource.RLIMIT_NOFILE, (min(most_files, 4096), most_files))
-for check in [
+run_checks([
     isolates_a_silent_section,
     reports_when_interrupted,
     outlasts_its_terminal,
@@ -233,5 +228,4 @@ for check in [
     keeps_pace_while_a_large_group_waits,
     keeps_pace_when_the_switch_of_every_line_fails,
     keeps_pace_however_the_sections_are_grouped,
-]:
-    asyncio.run(asyncio.wait_for(check(), 50))
+])

@@ -13,7 +13,7 @@ from asyncio.subprocess import PIPE
 
 from harness import run_checks
 from mills import chain, give_each_its_own_address, independent
-from plant import Plant
+from plant import Device, Plant, silent
 
 SAFE = "SAFE: every section is stopped or isolated\n"
 INTERRUPTED = "INTERRUPTED: the machine is NOT confirmed safe\n"
@@ -21,7 +21,7 @@ ALARM = "ALARM: the machine is NOT confirmed safe\n"
 
 
 async def reports_on_standard_error_if_the_reader_stalls():
-    plant = Plant(independent(1500), healthy_ms=5000)
+    plant = Plant(independent(1500), default=Device(timeout_ms=5000))
     _, write_end = os.pipe()
     await plant.start(stdout=write_end)
     await plant.wait_for_orders(1500)
@@ -77,8 +77,8 @@ async def start_wordy_run(stdout, stderr, exit_code, **options):
     """Returns once all is quiet, with a plant and the report that an interruption should then give.
     That's too long for any buffer, even a pipe that the program enlarges."""
     names = [f"s{n}" + "x" * 40_000 for n in range(30)]
-    plant = Plant({**{name: [] for name in names}, "reel": names},
-                  ignored=["STOP reel"] if exit_code else [], timeout_ms=50 if exit_code == 1 else 60_000)
+    reel = {0: Device(), 1: Device(is_silent=True, timeout_ms=50), 3: Device(is_silent=True)}[exit_code]
+    plant = Plant({**{name: [] for name in names}, "reel": names}, devices={"STOP reel": reel})
     await plant.start(stdout=stdout(), stderr=stderr(), **options)
     await plant.wait_for_orders(30)
     await asyncio.sleep(2)
@@ -142,7 +142,7 @@ async def start_loading(length, mistake=None, **options):
         give_each_its_own_address(mill)
         mill["sections"][-1].update(mistake or {})
 
-    plant = Plant(chain(length), ignored=["STOP s0"])
+    plant = Plant(chain(length), devices=silent(["STOP s0"]))
     await plant.start(edit_file=edit_file, is_piped=True, **options)
     return plant
 

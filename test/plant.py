@@ -3,24 +3,36 @@ import asyncio
 import itertools
 import os
 from asyncio.subprocess import PIPE
+from dataclasses import dataclass
 
 from mills import make_mill, write_mill
 
 file_numbers = itertools.count()
 
 
-class Plant:
-    """Confirms every order after `delay` seconds, apart from those in `ignored`, and those in `held`,
-    which wait until every ignored order has had its retry and timed out. An ignored order's timeout
-    is `timeout_ms`, and any other's is `healthy_ms`."""
+@dataclass(frozen=True, kw_only=True)
+class Device:
+    """How a controller or a switch meets its order, and the timeout that the mill's file gives it."""
+    is_silent: bool = False
+    delay_ms: int = 0
+    timeout_ms: int = 60_000
 
-    def __init__(self, feeders, groups=None, ignored=(), timeout_ms=60_000, held=(), delay=0,
-                 healthy_ms=60_000, host="127.0.0.1"):
-        self.delay, self.healthy_ms, self.host = delay, healthy_ms, host
+
+def silent(orders, *, timeout_ms=Device.timeout_ms):
+    return {order: Device(is_silent=True, timeout_ms=timeout_ms) for order in orders}
+
+
+class Plant:
+    """`devices` maps an order, such as "STOP s0", to its Device. Any other order's is `default`."""
+
+    def __init__(self, feeders, groups=None, *, devices=None, default=Device()):
         self.feeders, self.groups = feeders, groups or {}
-        self.ignored, self.timeout_ms, self.held = set(ignored), timeout_ms, held
+        self.devices, self.default = devices or {}, default
         self.orders, self.halted, self.out_of_turn = [], set(), []
         self.unanswered = {}
+
+    def device_for(self, order):
+        return self.devices.get(order, self.default)
 
     async def answer(self, reader, writer):
         order = (await reader.readline()).decode().strip()
@@ -29,29 +41,27 @@ class Plant:
         members = {name} if word == "STOP" else set(self.groups[name])
         if any(f not in self.halted and f not in members for m in members for f in self.feeders[m]):
             self.out_of_turn.append(order)
-        if order in self.ignored:
+        device = self.device_for(order)
+        if device.is_silent:
             self.unanswered[order] = writer
             try:
                 await reader.read()
             except ConnectionError:
                 pass
         else:
-            if order in self.held:
-                await asyncio.sleep(3 * self.timeout_ms / 1000)
-            if self.delay:
-                await asyncio.sleep(self.delay)
+            if device.delay_ms:
+                await asyncio.sleep(device.delay_ms / 1000)
             self.halted |= members
             writer.write(f"{'STOPPED' if word == 'STOP' else 'ISOLATED'} {name}\r\n".encode())
         writer.close()
 
     async def start(self, stdout=PIPE, stderr=PIPE, arguments=(), edit_file=None, is_piped=False,
-                    **options):
+                    host="127.0.0.1", **options):
         """If the mill's file `is_piped`, this returns once the program has read all of it."""
         self.server = await asyncio.start_server(self.answer, "127.0.0.1", 0, backlog=4096)
-        address = f"{self.host}:{self.server.sockets[0].getsockname()[1]}"
+        address = f"{host}:{self.server.sockets[0].getsockname()[1]}"
         path = f"mill{next(file_numbers)}.json"
-        mill = make_mill(self.feeders, self.groups, address,
-                         lambda order: self.timeout_ms if order in self.ignored else self.healthy_ms)
+        mill = make_mill(self.feeders, self.groups, address, lambda order: self.device_for(order).timeout_ms)
         if edit_file:
             edit_file(mill)
         if is_piped:

@@ -11,11 +11,12 @@ import termios
 
 from harness import allow_few_files, cpu_seconds_of_finished_runs, run_checks
 from mills import chain, independent
-from plant import Plant
+from plant import Device, Plant, silent
 
 
 async def isolates_a_silent_section():
-    plant = Plant(chain(4), {"wide": ["s1", "s2", "s3"], "narrow": ["s1", "s2"]}, ["STOP s1"], 500)
+    plant = Plant(chain(4), {"wide": ["s1", "s2", "s3"], "narrow": ["s1", "s2"]},
+                  devices=silent(["STOP s1"], timeout_ms=500))
     await plant.start()
     await plant.finish(0)
     assert plant.orders == ["STOP s0", "STOP s1", "STOP s1", "ISOLATE narrow", "STOP s3"]
@@ -23,7 +24,7 @@ async def isolates_a_silent_section():
 
 async def reports_when_interrupted():
     for number in [signal.SIGINT, signal.SIGTERM]:
-        plant = Plant(chain(3), ignored=["STOP s1"])
+        plant = Plant(chain(3), devices=silent(["STOP s1"]))
         await plant.start()
         await plant.wait_for_orders(2)
         plant.process.send_signal(number)
@@ -33,7 +34,7 @@ async def reports_when_interrupted():
 
 
 async def outlasts_its_terminal():
-    plant = Plant(chain(5), ignored=["STOP s1"])
+    plant = Plant(chain(5), devices=silent(["STOP s1"]))
     keyboard, terminal = os.openpty()
     await plant.start(stdout=terminal, stderr=terminal, start_new_session=True,
                       preexec_fn=lambda: fcntl.ioctl(1, termios.TIOCSCTTY, 0))
@@ -49,7 +50,7 @@ async def outlasts_its_terminal():
 
 async def gives_no_order_while_the_report_waits_for_its_reader():
     # The pipe is full by the time of the signal, so the command is still there when the reply comes.
-    plant = Plant(chain(3000), ignored=["STOP s2900"])
+    plant = Plant(chain(3000), devices=silent(["STOP s2900"]))
     read_end, write_end = os.pipe()
     await plant.start(stdout=write_end)
     os.close(write_end)
@@ -81,7 +82,8 @@ async def outlasts_a_reader_that_stalls_and_then_leaves():
 
 async def isolates_when_silent_sections_have_used_up_its_files():
     feeders = independent(40)
-    plant = Plant(feeders, {"all": list(feeders)}, [f"STOP {name}" for name in feeders], 500)
+    plant = Plant(feeders, {"all": list(feeders)},
+                  devices=silent([f"STOP {name}" for name in feeders], timeout_ms=500))
     await plant.start(preexec_fn=allow_few_files)
     await plant.finish(0)
     assert "ISOLATE all" in plant.orders
@@ -90,8 +92,8 @@ async def isolates_when_silent_sections_have_used_up_its_files():
 async def stops_more_sections_than_it_has_files():
     feeders = independent(150)
     for host in ["127.0.0.1", "localhost"]:
-        plant = Plant(feeders, {"all": list(feeders)}, delay=0.1, healthy_ms=500, host=host)
-        await plant.start(preexec_fn=allow_few_files)
+        plant = Plant(feeders, {"all": list(feeders)}, default=Device(delay_ms=100, timeout_ms=500))
+        await plant.start(host=host, preexec_fn=allow_few_files)
         out, _ = await plant.finish(0)
         assert set(plant.orders) == {f"STOP {name}" for name in feeders}, len(plant.orders)
         assert out.split("\n\n")[1].count(": stopped\n") == 150
@@ -109,7 +111,7 @@ async def stops_a_very_large_machine_with_few_files_and_no_reader():
 
 
 async def outlasts_a_warning_about_files_that_nobody_can_read():
-    plant = Plant(independent(150), delay=0.1)
+    plant = Plant(independent(150), default=Device(delay_ms=100))
     read_end, write_end = os.pipe()
     os.close(read_end)
     await plant.start(stdout=write_end, stderr=write_end, preexec_fn=allow_few_files)
@@ -119,7 +121,7 @@ async def outlasts_a_warning_about_files_that_nobody_can_read():
 
 async def sends_no_waiting_order_when_an_interruption_frees_files():
     feeders = independent(150)
-    plant = Plant(feeders, {"all": list(feeders)}, [f"STOP {name}" for name in feeders])
+    plant = Plant(feeders, {"all": list(feeders)}, devices=silent(f"STOP {name}" for name in feeders))
     await plant.start(preexec_fn=allow_few_files)
     await plant.wait_for_orders(40)
     await asyncio.sleep(0.25)
@@ -135,7 +137,7 @@ async def stops_a_very_large_machine():
     lines = [[f"s{line}.{i}" for i in range(10)] for line in range(300)]
     feeders = {name: line[i - 1:i] if i else [] for line in lines for i, name in enumerate(line)}
     groups = {"all": list(feeders), **{f"g{n}": line[:2] for n, line in enumerate(lines)}}
-    plant = Plant(feeders, groups, [f"STOP {line[0]}" for line in lines], 2000)
+    plant = Plant(feeders, groups, devices=silent([f"STOP {line[0]}" for line in lines], timeout_ms=2000))
     await plant.start()
     await plant.finish(0)
     assert len(plant.halted) == 3000 and len(plant.orders) == 300 * (2 + 1 + 8)
@@ -148,7 +150,7 @@ async def tries_group_after_group():
     feeders = chain(3000)
     groups = {f"g{n}": list(feeders)[:10 * n] for n in range(300, 0, -1)}
     dead = [f"ISOLATE g{n}" for n in range(1, 300)]
-    plant = Plant(feeders, groups, ["STOP s0"] + dead, 10)
+    plant = Plant(feeders, groups, devices=silent(["STOP s0"] + dead, timeout_ms=10))
     await plant.start(preexec_fn=allow_few_files)
     out, _ = await plant.finish(1)
     assert re.findall(r"group (g\d+): told to isolate", out) == list(reversed(groups))
@@ -178,7 +180,10 @@ async def expect_no_delay_from_silent_lines(lines, halls, dead_groups=()):
     groups = {f"hall {number}": members + ["reel"] for number, members in enumerate(halls)}
     dead = {f"dead {number}": members for number, members in enumerate(dead_groups)}
     ignored = [f"STOP {line[0]}" for line in lines] + [f"ISOLATE {name}" for name in dead]
-    plant = Plant(feeders, groups | dead, ignored, 500, held=["STOP s0"])
+
+    # The chain doesn't begin until every ignored order has had its retry and timed out.
+    devices = silent(ignored, timeout_ms=500) | {"STOP s0": Device(delay_ms=1500)}
+    plant = Plant(feeders, groups | dead, devices=devices)
     before = cpu_seconds_of_finished_runs()
     await plant.start()
     out, _ = await plant.finish(1 if dead else 0)

@@ -1,18 +1,30 @@
 # webstop
 
-Stops a paper machine after a sheet break. Sections are stopped upstream first, and independent ones
-at the same time. A section that misses its acknowledgment gets one retry, and then the smallest group
-that can safely be cut off with it is isolated. If that group's switch fails, webstop raises an alarm
-and tries the next smallest. It also raises one if no group is left.
+webstop is a command that stops a paper machine after its sheet breaks.
 
-## Running it
+A paper machine pulls one continuous sheet, called the web, through a series of powered **sections**. A
+section mustn't be stopped while anything **upstream** of it, meaning anything that feeds it, is still
+running. So webstop sends a stop order to each section's **controller** in turn, and waits for it to
+confirm. Sections that don't depend on each other are stopped at the same time.
+
+A section that doesn't confirm in time gets one retry. If it misses that too, it's **silent**, and has to
+be **isolated**, which means cut off from power. The mill lists **groups** of sections that can safely be
+isolated together, and each group has a **switch** that does that. webstop isolates the smallest group
+that holds the silent section and isn't fed by anything that's still running. If that group's switch
+doesn't confirm in time, webstop raises an alarm and tries the next smallest. It also raises an alarm if
+no group is left. After an alarm, it never reports the machine safe.
+
+## Running a shutdown
+Run these commands from the top of the project. They build webstop as `tmp/main`, start stand-in devices
+that last for ten seconds, and stop a small machine whose press is silent.
 
     stet build
-    python3 demo/plant.py press &    # stand-in devices for ten seconds, with a silent press
+    python3 demo/plant.py press &
     sleep 1; tmp/main demo/mill.json
 
-It prints a timed log as it goes, in which an alarm is a line with `ALARM:` right after its time. (Later
-in a line, that may be a device's own words.) Then comes a report, whose last line is the verdict:
+webstop prints a log as it goes, with the time at the start of each line. An alarm is a line that has
+`ALARM:` right after its time. (Later in a line, that may be a device's own words.) After the log comes a
+report, which gives each section's state and ends with the verdict:
 
     top wire: stopped
     bottom wire: stopped
@@ -21,53 +33,58 @@ in a line, that may be a device's own words.) Then comes a report, whose last li
     reel: stopped
     SAFE: every section is stopped or isolated
 
+The exit code gives the verdict too. The last three codes are for drills and checks, which are
+[ways to try a file](#trying-a-file-without-stopping-the-machine) without a real run.
+
 | Exit code | Meaning |
 |-|-|
-| 0 | The machine is safe |
-| 1 | An alarm was raised, even if another group then did the job, or the run was interrupted |
-| 2 | The command line or the mill's file is wrong, and no order was sent |
-| 3 | SIGINT or SIGTERM interrupted it before the machine was safe |
-| 4 | A drill would end safe, or a check found a group for every section |
-| 5 | A drill would end in an alarm, or a check found a section with no group |
-| 74 | A drill's or a check's output couldn't all be written |
+| 0 | The machine is safe. |
+| 1 | An alarm was raised. This is the code even if another group then did the job, or the run was then interrupted. |
+| 2 | The command line or the mill's file is wrong, and no order was sent. |
+| 3 | The run was interrupted before the machine was safe. |
+| 4 | A drill would end safe, or a check found a group for every section. |
+| 5 | A drill would end in an alarm, or a check found a section with no group. |
+| 74 | A drill's or a check's output couldn't all be written. |
 
-## Interrupting a run
-SIGINT or SIGTERM interrupts a real run, which then gives no more orders and prints its report. SIGHUP
-doesn't: a run that loses its terminal, or both outputs, goes on to its verdict and exit code.
+## The mill's file
+The mill describes its machine in a JSON file, such as [demo/mill.json](demo/mill.json). The file has a
+list of `sections` and a list of `groups`, and every field is required.
+- A section has a `name`, the sections that it's directly `fed_by`, the HOST:PORT of its `controller`,
+  and `timeout_ms`, which is how long the controller has to confirm each of its two orders.
+- A group has a `name`, its `sections`, the HOST:PORT of its `switch`, and `timeout_ms`, which is how
+  long the switch has to confirm its one order. If that time runs out, the group has **failed**.
 
-- If standard output hasn't taken the whole report 5 seconds after an interruption, the whole report is
-  printed on standard error, and the exit code is the verdict's. Unwritten log lines are lost.
-- Whatever is stalled, the command ends about 10 seconds after the signal at most. A second Ctrl-C ends
-  it sooner.
-- Until the whole of the mill's file has been read, the signal just ends the command, with no report.
-  After that, one that comes before the first order gives the report and exit code 3, and no order is
-  sent. A wrong file or lockout still exits with 2.
-- Thousands of different addresses delay the first order, and that report too: by about 4 seconds for
-  3,000 sections and 3,000 groups with an address each. Twice as many take four times as long. If loading
-  is still going on 10 seconds after a signal, that ends the command, with no order and no report.
+A group **qualifies** for isolation if it hasn't failed, and each section that feeds it from outside is
+stopped or isolated. The smallest group is the one that lists the fewest sections, whatever state they're
+in, and a tie goes to the group that's listed first.
 
-## Running with a section locked out
-`--locked-out SECTION` says that a section is out of service, with its power padlocked off. It can be
-repeated, and works in a real run, a drill or a check.
+## Messages to the devices
+Each order opens a TCP connection and sends one line. The device answers with one line on that
+connection once the job is done. Lines end in LF, and a reply may end in CR LF. Nothing is
+authenticated, so webstop is for a trusted control network.
 
-    tmp/main --locked-out "top wire" demo/mill.json
+| To | Order | Reply |
+|-|-|-|
+| A controller | `STOP name` | `STOPPED name` |
+| A switch | `ISOLATE name` | `ISOLATED name` |
 
-**The lockout is taken on trust.** webstop never contacts that section, and can't tell whether its power
-is really off. If it isn't, the section may be left running, and the verdict can still be SAFE.
+Only a connection's first line is its reply. Any other reply, an unfinished line or a failed connection
+is logged, and counts as a miss when the timeout ends. The first connection stays open during the retry,
+and a reply on either counts, so a controller has to accept two at once. **A device that serves several
+sections must accept their connections at once,** or a silent one can get the others' power cut.
+webstop hangs up, with a TCP reset, as soon as a reply could no longer count, and before it dials the
+next order.
 
-- The section gets no order, and no power is cut on its account. Its line is always `NAME: locked out`,
-  even if a group that holds it is isolated. A real run also logs that before its first order.
-- Nothing waits for it, but **what's upstream of it still counts.** With the press locked out, the dryer
-  waits for both wires. So does a group that holds the press or the dryer, unless it holds the wires too.
-- It counts toward a group's size, and toward the total in a check's last line. It's never counted as
-  left running, or as having no group.
-- A name that isn't a section, a section that's also `--silent`, and locking out every section are each
-  refused with exit code 2.
+Each connection takes one of the process's open files (`ulimit -n`). If those run out, a warning on
+standard error says so. That warning may have a hint that's meant for a programmer, but the shutdown goes
+on, and orders wait their turn for a file. An order's timer runs while it waits. If the timer ends first,
+the order is a miss and is never sent.
 
 ## Trying a file without stopping the machine
-`--drill` plays one shutdown on paper, by the real rules, and without waiting. `--silent SECTION` makes
-that controller never answer, and `--dead GROUP` that switch. Both can be repeated. Every other device
-confirms its first order just as its timeout ends. Times are in ms from the start.
+A **drill** plays one shutdown on paper, by the real rules, and without waiting. Ask for one with
+`--drill`. `--silent SECTION` makes that section's controller never answer, and `--dead GROUP` does the
+same for a group's switch. Both can be repeated. Every other device confirms its first order just as its
+timeout ends. Times are in milliseconds from the start.
 
     $ tmp/main --drill --silent press demo/mill.json
     DRILL: no device is contacted
@@ -85,9 +102,10 @@ confirms its first order just as its timeout ends. Times are in ms from the star
     reel: stopped
     DRILL: would end safe at 3000 ms
 
-`--check` drills each section as the only silent one. It gives the group that's cut and when that drill
-ends, and then the same for a second drill in which that group's switch is dead too. If there's no
-group, it counts the sections that are left running, including the silent one.
+A **check**, which you ask for with `--check`, drills each section as the only silent one. It gives the
+group that's cut and when that drill ends, and then the same for a second drill in which that group's
+switch is dead too. If there's no group, it counts the sections that are left running, including the
+silent one.
 
     $ tmp/main --check demo/mill.json
     CHECK: no device is contacted
@@ -104,45 +122,52 @@ group, it counts the sections that are left running, including the silent one.
 - The limit on a time is 1,152,921,504,606,846 ms, or about 36,000 years. A drill that would go on past
   that is refused with exit code 2, and so is a check that needs such a drill.
 
-## The mill's file
-[demo/mill.json](demo/mill.json) is an example. Every field is required.
-- A section has a `name`, the sections that it's directly `fed_by`, the HOST:PORT of its `controller`,
-  and `timeout_ms`, which is how long each of its two orders has.
-- A group has a `name`, its `sections`, the HOST:PORT of its `switch`, and `timeout_ms`. It qualifies
-  for isolation once each section that feeds it from outside, directly or through locked-out sections,
-  is stopped, isolated or locked out. It no longer qualifies once it has failed, which means that its
-  switch's timeout has run out. The smallest has the fewest sections, and a tie goes to the one that's
-  listed first.
+## Running with a section locked out
+A section is **locked out** if it's out of service, with its power padlocked off. Say so with
+`--locked-out SECTION`, which can be repeated, and works in a real run, a drill or a check.
 
-## Messages
-Each order opens a TCP connection and sends one line. The device answers with one line on that
-connection once the job is done. Lines end in LF, and a reply may end in CR LF.
+    tmp/main --drill --locked-out "top wire" demo/mill.json
 
-| To | Order | Reply |
-|-|-|-|
-| A controller | `STOP name` | `STOPPED name` |
-| A switch | `ISOLATE name` | `ISOLATED name` |
+**The lockout is taken on trust.** webstop never contacts that section, and can't tell whether its power
+is really off. If it isn't, the section may be left running, and the verdict can still be SAFE.
 
-Only a connection's first line is its reply. Any other reply, an unfinished line or a failed connection
-is logged, and counts as a miss when the timeout ends. The first connection stays open during the retry,
-and a reply on either counts, so a controller has to accept two at once. **A device that serves several
-sections must accept their connections at once,** or a silent one can get the others' power cut.
-webstop hangs up, with a TCP reset, as soon as a reply could no longer count.
-Nothing is authenticated, so this is for a trusted control network.
+- The section gets no order, and no power is cut on its account. Its line is always `NAME: locked out`,
+  even if a group that holds it is isolated. A real run also logs that before its first order.
+- Nothing waits for it, but **what's upstream of it still counts.** With the press locked out, the dryer
+  waits for both wires. So does a group that holds the press or the dryer, unless it holds the wires too.
+- It counts toward a group's size, and toward the total in a check's last line. It's never counted as
+  left running, or as having no group.
+- A name that isn't a section, a section that's also `--silent`, and locking out every section are each
+  refused with exit code 2.
 
-Each connection takes one of the process's open files (`ulimit -n`). An order that finds none free goes
-out once one is. Its timer runs meanwhile, and if that ends first, the order is a miss and is never sent.
-When open files run out, a warning on standard error says so. It may have a hint that's meant for a
-programmer, but the shutdown goes on, and the orders wait their turn.
+## Interrupting a run
+Ctrl-C (SIGINT) or SIGTERM interrupts a real run, which then gives no more orders and reports each
+section's last known state. SIGHUP doesn't interrupt it. A run that loses its terminal, or both of its
+outputs, goes on to its verdict and exit code.
+
+- If standard output hasn't taken the whole report 5 seconds after an interruption, the whole report is
+  printed on standard error. Any lines of the log that hadn't been written are lost.
+- Whatever is stalled, the command ends about 10 seconds after the signal at most. A second Ctrl-C ends
+  it sooner.
+- Until the whole of the mill's file has been read, a signal just ends the command, with no report.
+  After that, a signal that comes before the first order gives the report and exit code 3, and no order
+  is sent. A wrong file or lockout still exits with 2.
+- A file with thousands of different addresses is slow to load, which delays the first order and that
+  report. It takes about 4 seconds for 3,000 sections and 3,000 groups with an address each, and twice as
+  many take four times as long. If the mill is still loading 10 seconds after a signal, the command ends
+  with no order and no report.
 
 ## What's proved
-**The mill's file** (src/mill.stet):
+`stet prove` proves the statements in this section. They're about what webstop decides and sends, and not
+about what it prints, so **for a proved verdict, go by a real run's exit code.**
+
+**These hold of the mill's file** (src/mill.stet):
 - If the file is accepted, webstop works on exactly its sections and groups, each with its own name,
   feeders or members, address and timeout.
 - A section is locked out if `--locked-out` names it, and never otherwise.
 
-**The decisions** (src/sequencer.stet, src/outlook.stet), on any machine and for any sequence of replies
-and timeouts:
+**These hold of the decisions** (src/sequencer.stet, src/outlook.stet), on any machine and for any sequence
+of replies and timeouts:
 - A section is told to stop only when everything upstream, however far, is confirmed stopped or
   isolated, or is locked out. That includes what's upstream of a locked-out section. Only a reply
   confirms a section, and only the sections that it speaks for.
@@ -161,7 +186,7 @@ and timeouts:
 - The verdict is safe only if every section is stopped, isolated or locked out, and there has been no
   alarm.
 
-**A real run** (src/shutdown.stet, src/devices.stet, src/main.stet):
+**These hold of a real run** (src/shutdown.stet, src/devices.stet, src/main.stet):
 - Every order that the decisions call for is queued for sending before webstop waits for any reply,
   even after an alarm. No other order is queued.
 - A silent section isn't left without an isolation under way while a group that holds it qualifies,
@@ -176,7 +201,7 @@ and timeouts:
 - The command runs at most one shutdown. If that ends without an interruption, it ends safe or in an
   alarm. The exit code is its verdict.
 
-**Drills and checks** (src/main.stet, src/trial.stet, src/check.stet, src/cover.stet):
+**These hold of drills and checks** (src/main.stet, src/trial.stet, src/check.stet, src/cover.stet):
 - A command line that's refused, or has the option `--drill`, `--check`, `--silent` or `--dead`, starts
   no real run, and so contacts no device.
 - A drill or a check never exits with 0 or 1. It exits with 4 or 5 only once all its text is written.
@@ -184,46 +209,34 @@ and timeouts:
 - If the check finds a group for a section, a real run with the same lockouts ends safe whatever its
   timings, so long as no other section goes silent, no switch fails and it isn't interrupted.
 
-**Where the proofs stop:**
-- **What's printed is only tested.** That includes the log's alarms, each section's line, and that the
-  report is printed and words its verdict rightly. For a proved verdict, go by a real run's exit code.
-- They start from the file and the command line as parsed, and don't say which of those are accepted.
-- They don't show that a queue hands over each item once, that a timer lasts its time, or that a signal
-  is noticed. Those jobs are done by Stet's library, through a few short functions in src/shutdown.stet.
-  Nor do they cover the hanging up itself or the line for open files (src/calls.stet), or rule out a
-  crash.
-
-## What's checked at run time
-That each section is numbered after all that feeds it, and that there's a device for each section and
-group. Both are checked once, before any order is sent.
+The proofs rely on two facts that are checked at run time, before any order is sent. Each section is
+numbered after all that feeds it, and there's a device for each section and group.
 
 ## What's only tested
-- That "no group qualifies" is raised as soon as it's clear, and not just by the end of the run. A
-  separate referee predicts each alarm and status on random machines, after failed isolations too.
-- That a queued order goes out at once, or as soon as an open file is free, so that no section otherwise
-  waits for one that it doesn't depend on.
-- That an order which waited for a file is never sent after its timeout, after an interruption, or once
-  its reply would no longer count.
-- That losing the terminal or the output never stops a shutdown.
-- That an interrupted run reports on one output or the other, and ends in time, even during loading.
-- That an order's timer runs for the right time, and that every run ends.
-- That a connection closes just when its reply stops counting, and before the next order needs the room.
-- That an order which is queued or still connecting when a signal comes is never sent.
-- Reading the mill's file, and refusing a wrong file or lockout.
-- The log and the report.
+`stet test --scripts` tests the statements in this section, and no proof covers them.
+- The mill's file and the command line are read rightly, and a wrong one is refused. That includes a wrong
+  lockout, and `--help` beside an option for a drill or a check, which would otherwise exit with 0.
+- What's printed is right. That includes the log's alarms, each section's line, the report's verdict, and
+  the wording and counts of a drill or a check.
+- The alarm that no group qualifies is raised as soon as that's clear, and not just by the end of the run.
+- The queues hand over each order, reply and timeout once, and an order's timer runs for the right time.
+- A queued order goes out at once, or as soon as an open file is free, so that no section otherwise waits
+  for one that it doesn't depend on.
+- An order that waited for a file is never sent after its timeout, or once its reply would no longer count.
+- A connection closes just when its reply stops counting, and before the next order needs the room.
+- A signal is noticed, and an order that's then queued, waiting for a file or connecting is never sent.
+- An interrupted run reports on one output or the other, and ends in time, even during loading.
+- Losing the terminal or the output never stops a shutdown.
+- Every run ends, and none crashes.
+- A drill has the orders, times and states of a real run with the same timings.
+- A check names the right groups, and says "no group" only if a real run would end in an alarm.
+- A drill or a check chooses rightly between exit codes 4 and 5.
 
-For all but the first, the whole command runs against a simulated plant. That includes lost replies,
-dead switches and races, and random mills in which each device has its own port and timeout, with and
-without lockouts. The built program is also run on real sockets: with 3,000 sections, with many of them
-waiting for large groups or locked out, with hundreds of dead switches, with few open files allowed, with
-signals, with a terminal that hangs up, and with each pair of working, stalled and broken outputs.
+Most of the tests, which are in src/, run the whole command against a simulated plant. They include lost
+replies, dead switches and races, and random mills with and without lockouts. On those, a referee that
+shares no code with the decisions predicts each order, alarm and state. Drills are compared with both
+the referee and the simulated runs.
 
-Of drills and checks, these are only tested:
-- That a drill has the orders, times and states of a real run with the same timings. On random mills,
-  it's compared with the whole command against the simulated plant. Where things happen at the same
-  instant, which is a race in a real run, it's compared with the referee.
-- That the check says "no group" only if a real run would end in an alarm, and which groups it names.
-- Their wording and counts, their choice between exit codes 4 and 5, and their refusals. That includes `--help`
-  beside one of their options, which would otherwise exit with 0.
-
-The built program also checks chains of 200 sections with 200 groups, and drills one of 3,000.
+The scripts in test/ run the built program on real sockets. They try 3,000 sections, hundreds of dead
+switches, few open files, signals, a terminal that hangs up, and each pair of working, stalled and broken
+outputs. They also check chains of 200 sections with 200 groups, and drill a chain of 3,000.

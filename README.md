@@ -24,7 +24,7 @@ that last for ten seconds, and stop a small machine whose press is silent.
 
 webstop prints a log as it goes, with the time at the start of each line. An alarm is a line that has
 `ALARM:` right after its time. (Later in a line, that may be a device's own words.) After the log comes a
-report, which gives each section's state and ends with the verdict:
+report, which gives each section's state, upstream first, and ends with the verdict:
 
     top wire: stopped
     bottom wire: stopped
